@@ -1,0 +1,107 @@
+// The circular list that every object of the pool sits on. It knows each object's color, and
+// nothing about what an object holds or refers to.
+//
+// Following `next` leads through four stretches, any of which but the first may be empty:
+//
+//     first_free                          first_scanned
+//     v                                   v
+//     free ... unvisited ... waiting ...  scanned ... (and back to first_free)
+//
+// Two boundaries are kept as indexes, and the stretches' lengths give the other two.
+//
+// The ring has one more object than it will hand out, so the free stretch is never empty. That's
+// why neither index ever rests on an unvisited object, and why `shade` can unlink one without
+// looking at the boundaries.
+
+// Objects are linked by 32-bit indexes. One goes to the spare, and one is left to mean "no object".
+pub type Capacity = Int where 0 <= it <= 0xffff_fffe
+
+// How many objects are in each stretch. The spare isn't counted, so they add up to the capacity.
+pub data Census { free: Size, unvisited: Size, waiting: Size, scanned: Size }
+
+// An object is waiting or scanned if it was visited in this cycle, unvisited if that was in the
+// last one, and otherwise free. So counting a cycle recolors every object without touching any.
+type Node { next: u32, previous: u32, visited_in: Int }
+
+pub type Ring {
+  nodes: List<Node>,
+  first_free: u32,
+  first_scanned: u32,
+  pub readonly census: Census,
+  // The number of the current cycle, which is also how many have been completed.
+  pub readonly cycle: Int,
+} where cycle >= 0
+
+const never_visited = -2
+
+pub fn Ring.new(capacity: Capacity) -> Ring {
+  nodes = List.filled_by(capacity + 1, index => Node {
+    next: u32(if index == capacity { 0 } else { index + 1 }),
+    previous: u32(if index == 0 { capacity } else { index - 1 }),
+    visited_in: never_visited,
+  })
+
+  census = Census { free: capacity, unvisited: 0, waiting: 0, scanned: 0 }
+  Ring { nodes, first_free: 0, first_scanned: 0, census, cycle: 0 }
+}
+
+pub fn Ring.is_in_use(self, index: u32) -> Bool { @nodes[index].visited_in >= @cycle - 1 }
+
+// Whether an object is waiting or scanned, and so will outlive this cycle.
+pub fn Ring.is_visited(self, index: u32) -> Bool { @nodes[index].visited_in == @cycle }
+
+// Makes the first free object the last scanned one, and returns it.
+pub fn Ring.acquire(edit self) -> u32? {
+  if @census.free == 0 { return none }
+
+  index = @first_free
+  @nodes[index].visited_in = @cycle
+  @first_free = @nodes[index].next
+  @census.free -= 1
+  @census.scanned += 1
+  index
+}
+
+// Relinks an unvisited object at the end of the waiting stretch. Any other stays where it is.
+pub fn Ring.shade(edit self, index: u32) {
+  node = @nodes[index]
+  if node.visited_in != @cycle - 1 { return }
+
+  @nodes[node.previous].next = node.next
+  @nodes[node.next].previous = node.previous
+
+  previous = @nodes[@first_scanned].previous
+  @nodes[index] = Node { next: @first_scanned, previous, visited_in: @cycle }
+  @nodes[previous].next = index
+  @nodes[@first_scanned].previous = index
+  @census.unvisited -= 1
+  @census.waiting += 1
+}
+
+// Makes the last waiting object the first scanned one, and returns it.
+pub fn Ring.next_to_scan(edit self) -> u32? {
+  if @census.waiting == 0 { return none }
+
+  @first_scanned = @nodes[@first_scanned].previous
+  @census.waiting -= 1
+  @census.scanned += 1
+  @first_scanned
+}
+
+// Ends the cycle by shifting boundaries: the unvisited stretch joins the free one, and the scanned
+// stretch becomes the unvisited one. Returns how many objects that freed.
+pub fn Ring.flip(edit self) -> Size {
+  require @census.waiting == 0
+
+  freed = @census.unvisited
+  @census = Census {
+    free: @census.free + freed,
+    unvisited: @census.scanned,
+    waiting: 0,
+    scanned: 0,
+  }
+
+  @first_scanned = @first_free
+  @cycle += 1
+  freed
+}

@@ -1,0 +1,100 @@
+// The objects of each stretch, in the ring's order. The free ones include the spare.
+pub data Stretches { free: List<u32>, unvisited: List<u32>, waiting: List<u32>, scanned: List<u32> }
+
+// Walks once around the ring, and expects to meet every object exactly once, linked both ways and
+// stamped with the color of its stretch.
+pub fn checked_stretches(ring: Ring) -> Stretches {
+  var order = List<u32>(), at = ring.first_free
+  for _ in ring.nodes {
+    order.push(at)
+    expect ring.nodes[ring.nodes[at].next].previous == at
+    at = ring.nodes[at].next
+  }
+
+  expect at == ring.first_free
+  expect order.sorted() == List.filled_by(ring.nodes.size, index => u32(index))
+
+  unvisited_from = ring.census.free + 1
+  waiting_from = unvisited_from + ring.census.unvisited
+  scanned_from = waiting_from + ring.census.waiting
+  expect scanned_from + ring.census.scanned == order.size
+  expect ring.first_scanned == order[scanned_from % order.size]
+  for position, index in order {
+    expect ring.is_in_use(index) == (position >= unvisited_from)
+    expect ring.is_visited(index) == (position >= waiting_from)
+  }
+
+  Stretches {
+    free: order[..unvisited_from],
+    unvisited: order[unvisited_from..waiting_from],
+    waiting: order[waiting_from..scanned_from],
+    scanned: order[scanned_from..],
+  }
+}
+
+test "an object goes from free to scanned, unvisited, waiting and scanned again" {
+  var ring = Ring.new(3)
+  expect ring.acquire() == 0 and ring.acquire() == 1
+  expect checked_stretches(ring)
+    == Stretches { free: [2, 3], unvisited: [], waiting: [], scanned: [0, 1] }
+
+  expect ring.flip() == 0
+  ring.shade(0)
+  expect checked_stretches(ring)
+    == Stretches { free: [2, 3], unvisited: [1], waiting: [0], scanned: [] }
+
+  expect ring.next_to_scan() == 0 and ring.next_to_scan() is none
+  expect ring.flip() == 1
+  expect checked_stretches(ring)
+    == Stretches { free: [2, 3, 1], unvisited: [0], waiting: [], scanned: [] }
+}
+
+test "ending a cycle frees all the garbage without touching an object" {
+  var ring = Ring.new(100)
+  while ring.acquire() is not none {}
+  before = ring.nodes
+  expect ring.flip() == 0 and ring.flip() == 100
+  expect ring.nodes == before and checked_stretches(ring).free.size == 101
+}
+
+type Step = acquire | shade(u8) | scan | flip
+
+test "the ring agrees with four plain lists" (steps: List<Step>) {
+  capacity = each(0, 1, 2, 6)
+  var ring = Ring.new(capacity)
+  var lists = Stretches {
+    free: List.filled_by(capacity + 1, index => u32(index)),
+    unvisited: [],
+    waiting: [],
+    scanned: [],
+  }
+
+  for step in steps {
+    match step {
+      :acquire => {
+        expected = if lists.free.size > 1 { some(lists.free.remove(0)) } else { none }
+        expect ring.acquire() == expected
+        if expected is some(index) { lists.scanned.push(index) }
+      }
+      :shade(pick) => {
+        index = u32(Int(pick) % (capacity + 1))
+        ring.shade(index)
+        if lists.unvisited.find(index) is some(at) {
+          lists.waiting.push(lists.unvisited.remove(at))
+        }
+      }
+      :scan => {
+        expected = lists.waiting.pop()
+        expect ring.next_to_scan() == expected
+        if expected is some(index) { lists.scanned.insert(0, index) }
+      }
+      :flip => if lists.waiting.is_empty() {
+        expect ring.flip() == lists.unvisited.size
+        free = lists.free + lists.unvisited
+        lists = Stretches { free, unvisited: lists.scanned, waiting: [], scanned: [] }
+      }
+    }
+
+    expect checked_stretches(ring) == lists
+  }
+}
