@@ -1,5 +1,9 @@
 // An incremental garbage collector for a synthesiser's note events: a Baker treadmill over a fixed
 // pool. Events may refer to one another, even in loops, and are kept while a root leads to them.
+//
+// The collector only runs inside `collect`. Between calls, an insertion barrier (Dijkstra's) keeps
+// one rule true: nothing that the collector has already scanned refers to an unvisited event. So
+// when no root is left to scan and no event is waiting, all that's still unvisited is garbage.
 
 pub module
 
@@ -24,7 +28,11 @@ pub type Treadmill<T: Plain, link_count> {
   ring: Ring,
   events: List<Event<T, link_count>>,
   roots: List<u32>,
+  roots_scanned: Size = 0,
 }
+
+// What one call of `collect` did. Events are only freed by the call that completes a cycle.
+pub data Progress { steps: Size, completed_cycle: Bool, freed: Size }
 
 // Every event in the pool is in use, or is garbage that hasn't been collected yet.
 pub data PoolDry {}
@@ -52,6 +60,9 @@ pub fn Treadmill.new(capacity: Capacity, root_count: Size, blank: T) -> Treadmil
 }
 
 // Makes an event with no links. It never starts a collection, even if the pool is dry.
+//
+// The event outlives the current cycle, but link it from a root before the next `collect` to be
+// sure of keeping it.
 pub fn Treadmill.allocate(edit self, value: T) -> Handle fails PoolDry {
   index = @ring.acquire() else fail PoolDry {}
   @events[index] = Event { born_in: @ring.cycle, links: [no_event; link_count], value }
@@ -81,7 +92,9 @@ pub fn Treadmill.root(self, slot: Size) -> Handle? {
 pub fn Treadmill.set_root(edit self, slot: Size, target: Handle?) fails Reclaimed {
   require slot < @root_count()
 
-  @roots[slot] = @index_of(target)
+  index = @index_of(target)
+  if slot < @roots_scanned { shade(edit @ring, index) }  // This is the barrier.
+  @roots[slot] = index
 }
 
 // Returns the event that one of an event's links leads to.
@@ -97,13 +110,35 @@ pub fn Treadmill.set_link(edit self, source: Handle, slot: Size, target: Handle?
 
   from = @index_of(source)
   to = @index_of(target)
+  if @ring.is_visited(from) { shade(edit @ring, to) }  // This is the barrier.
   @events[from].links[slot] = to
+}
+
+// Does at most `dose` steps of work. A step scans one root, scans one event's links, or completes
+// the cycle, and takes the same time however large the pool is. The call ends early if it completes
+// the cycle, so that a large dose isn't spent on scanning the same events again.
+pub fn Treadmill.collect(edit self, dose: Size) -> Progress {
+  for step in 0..dose {
+    if @ring.next_to_scan() is some(index) {
+      for target in @events[index].links { shade(edit @ring, target) }
+    } else if @roots_scanned < @roots.size {
+      shade(edit @ring, @roots[@roots_scanned])
+      @roots_scanned += 1
+    } else {
+      @roots_scanned = 0
+      return Progress { steps: step + 1, completed_cycle: true, freed: @ring.flip() }
+    }
+  }
+
+  Progress { steps: dose, completed_cycle: false, freed: 0 }
 }
 
 pub fn Treadmill.root_count(self) -> Size { @roots.size }
 
 // How many events are in each stretch of the ring.
 pub fn Treadmill.census(self) -> Census { @ring.census }
+
+pub fn Treadmill.completed_cycles(self) -> Int { @ring.cycle }
 
 fn Treadmill.index_of(self, target: Handle?) -> u32 fails Reclaimed {
   handle = target else return no_event
@@ -113,4 +148,8 @@ fn Treadmill.index_of(self, target: Handle?) -> u32 fails Reclaimed {
 
 fn Treadmill.handle_of(self, index: u32) -> Handle? {
   if index == no_event { none } else { Handle { index, born_in: @events[index].born_in } }
+}
+
+fn shade(edit colors: Ring, target: u32) {
+  if target != no_event { colors.shade(target) }
 }

@@ -40,3 +40,127 @@ test "a handle from beyond the end of the pool is refused" {
   expect small.get(stray) is none
   expect small.set_root(0, stray) fails Reclaimed { .. }
 }
+
+// Runs the collector to the end of the current cycle, and returns how many events it freed.
+fn finish_cycle(edit pool: Pool) -> Size {
+  progress = pool.collect(1_000_000)
+  expect progress.completed_cycle
+  progress.freed
+}
+
+// Adds events that each lead to the next by link 0, and puts the first in root 0.
+fn add_phrase(edit pool: Pool, length: Size) -> List<Handle> {
+  var phrase = List<Handle>()
+  for pitch in 0..length {
+    event = pool.allocate(pitch)
+    if phrase.last() is some(last) {
+      pool.set_link(last, 0, event)
+    } else {
+      pool.set_root(0, event)
+    }
+
+    phrase.push(event)
+  }
+
+  phrase
+}
+
+test "a loop of events is kept while a root holds it, and then freed all at once" {
+  var pool = Pool.new(4, 1, 0)
+  phrase = add_phrase(edit pool, 4)
+  pool.set_link(phrase[3], 0, phrase[0])
+  for _ in 0..5 { expect finish_cycle(edit pool) == 0 }
+  for pitch, event in phrase {
+    expect pool.get(event) == pitch and pool.link(event, 0) == phrase[(pitch + 1) % 4]
+  }
+
+  // The loop is dropped after the collector has found it, so it lasts for the full two cycles.
+  _ = pool.collect(1)
+  pool.set_root(0, none)
+  expect finish_cycle(edit pool) == 0
+  expect finish_cycle(edit pool) == 4
+  expect pool.census() == Census { free: 4, unvisited: 0, waiting: 0, scanned: 0 }
+  expect pool.completed_cycles() == 7
+}
+
+test "a cycle takes a step for each root and each reachable event, and one to finish" {
+  var pool = Pool.new(50, 3, 0)
+  _ = add_phrase(edit pool, 10)
+  for pitch in 0..40 { _ = pool.allocate(pitch) }
+  _ = finish_cycle(edit pool)
+
+  expect pool.collect(0) == Progress { steps: 0, completed_cycle: false, freed: 0 }
+  expect pool.collect(5) == Progress { steps: 5, completed_cycle: false, freed: 0 }
+  expect pool.census() == Census { free: 0, unvisited: 45, waiting: 1, scanned: 4 }
+  expect pool.collect(8) == Progress { steps: 8, completed_cycle: false, freed: 0 }
+  expect pool.collect(8) == Progress { steps: 1, completed_cycle: true, freed: 40 }
+}
+
+type HidingPlace = first_root | first_event | new_event
+
+test "an event survives when its only reference moves behind the collector" {
+  var pool = Pool.new(5, 2, 0)
+  phrase = add_phrase(edit pool, 4)
+  pool.set_root(1, phrase[0])
+  _ = finish_cycle(edit pool)
+  _ = pool.collect(each(0..8))
+
+  match each(HidingPlace.all) {
+    :first_root => pool.set_root(0, phrase[3])
+    :first_event => pool.set_link(phrase[0], 1, phrase[3])
+    :new_event => {
+      holder = pool.allocate(99)
+      pool.set_link(holder, 0, phrase[3])
+      pool.set_link(phrase[0], 1, holder)
+    }
+  }
+
+  pool.set_link(phrase[2], 0, none)
+  for _ in 0..3 { _ = finish_cycle(edit pool) }
+  expect pool.get(phrase[3]) == 3
+}
+
+test "garbage that's stored again before it's collected comes back whole" {
+  var pool = Pool.new(3, 1, 0)
+  phrase = add_phrase(edit pool, 3)
+  pool.set_root(0, none)
+  _ = finish_cycle(edit pool)
+  _ = pool.collect(each(0, 1))
+
+  pool.set_root(0, phrase[0])
+  for _ in 0..3 { expect finish_cycle(edit pool) == 0 }
+  expect phrase.all(event => pool.has(event))
+}
+
+test "a reclaimed event's handle finds nothing, even once its memory is reused" {
+  var pool = Pool.new(2, 1, 0)
+  keeper = add_phrase(edit pool, 1)[0]
+  gone = pool.allocate(1)
+  for pitch in 2..8 {
+    for _ in 0..2 { _ = finish_cycle(edit pool) }
+    expect not pool.has(gone)
+    _ = pool.allocate(pitch)
+
+    before = pool
+    expect not pool.has(gone) and pool.get(gone) is none
+    expect pool.link(gone, 0) fails Reclaimed { handle: gone }
+    expect pool.set_link(gone, 0, keeper) fails Reclaimed { handle: gone }
+    expect pool.set_link(keeper, 0, gone) fails Reclaimed { handle: gone }
+    expect pool.set_root(0, gone) fails Reclaimed { handle: gone }
+    expect pool == before
+  }
+}
+
+test "a dry pool recovers once the host lets go, and new events don't inherit old links" {
+  var pool = Pool.new(3, 1, 0)
+  _ = add_phrase(edit pool, 3)
+  for _ in 0..3 { _ = finish_cycle(edit pool) }
+  expect pool.allocate(9) fails PoolDry {}
+
+  pool.set_root(0, none)
+  expect finish_cycle(edit pool) == 3
+  for pitch in 0..3 {
+    event = pool.allocate(pitch)
+    expect pool.link(event, 0) is none
+  }
+}
