@@ -1,0 +1,151 @@
+// Runs the package beside a plain graph that knows nothing of colors, rings or barriers, and checks
+// the rules in NOTES.md after every action.
+import random
+import treadmill { Handle, PoolDry, Reclaimed, Treadmill }
+
+const root_count = 2
+const link_count = 2
+
+// A number picks one of the events still in the pool, whether it's reachable or garbage.
+type Action = allocate | set_root(Bool, u8?) | set_link(u8, Bool, u8?) | retune(u8) | collect(Dose)
+
+type Dose = Int where 0 <= it <= 6
+
+// `needed_in` is the last cycle in which the event was new, reachable or stored by the host.
+type ModelEvent { pitch: Int, links: [Handle?; link_count], needed_in: Int }
+
+type Trial {
+  pool: Treadmill<Int, link_count>,
+  capacity: Int,
+  events: Map<Handle, ModelEvent> = Map(),
+  roots: [Handle?; root_count] = [none; root_count],
+  reclaimed: Set<Handle> = Set(),
+  cycles: Int = 0,
+  last_pitch: Int = 0,
+}
+
+fn Trial.new(capacity: Int) -> Trial {
+  Trial { pool: Treadmill<Int, link_count>.new(capacity, root_count, 0), capacity }
+}
+
+fn Trial.act(edit self, action: Action) {
+  match action {
+    :allocate => @allocate()
+    :set_root(is_second, pick) => {
+      target = @picked(pick)
+      @pool.set_root(Int(is_second), target)
+      @roots[Int(is_second)] = target
+      @note_needed([target])
+    }
+    :set_link(source_pick, is_second, pick) => if @picked(source_pick) is some(source) {
+      target = @picked(pick)
+      @pool.set_link(source, Int(is_second), target)
+      @event(source).links[Int(is_second)] = target
+      @note_needed([target])
+    }
+    :retune(pick) => if @picked(pick) is some(handle) {
+      @last_pitch += 1
+      if edit @pool.get(handle) is some(pitch) { pitch = @last_pitch }
+      @event(handle).pitch = @last_pitch
+    }
+    :collect(dose) => @collect(dose)
+  }
+
+  @note_needed(@roots)
+  @expect_same_contents()
+}
+
+fn Trial.allocate(edit self) {
+  if @events.size == @capacity {
+    expect @pool.allocate(0) fails PoolDry {}
+    return
+  }
+
+  @last_pitch += 1
+  handle = @pool.allocate(@last_pitch)
+  expect not @events.has(handle) and not @reclaimed.has(handle)
+  @events[handle] = ModelEvent { pitch: @last_pitch, links: [none; link_count], needed_in: @cycles }
+}
+
+fn Trial.collect(edit self, dose: Dose) {
+  progress = @pool.collect(dose)
+  expect if progress.completed_cycle { 0 < progress.steps <= dose } else { progress.steps == dose }
+  if progress.completed_cycle { @cycles += 1 }
+
+  reachable = @reachable_from(@roots)
+  freed = @events.keys().filter(handle => not @pool.has(handle))
+  expect progress.freed == freed.size
+  for handle in freed {
+    expect progress.completed_cycle and not reachable.has(handle)
+    _ = @events.swap_remove(handle)
+    @reclaimed.add(handle)
+  }
+
+  // Garbage is free within two completed cycles.
+  expect @events.all((_, event) => @cycles < event.needed_in + 2)
+}
+
+// This covers uncollected garbage too, since the host may still read it or store it again.
+fn Trial.expect_same_contents(self) {
+  for slot, target in @roots { expect @pool.root(slot) == target }
+  for handle, event in @events {
+    expect @pool.get(handle) == event.pitch
+    for slot, target in event.links {
+      expect @pool.link(handle, slot) == target
+      if target is some(linked) { expect @pool.has(linked) }
+    }
+  }
+
+  expect @reclaimed.all(handle => not @pool.has(handle))
+  census = @pool.census()
+  expect census.free == @capacity - @events.size
+  expect census.unvisited + census.waiting + census.scanned == @events.size
+  expect @pool.completed_cycles() == @cycles
+}
+
+fn Trial.event(self, handle: Handle) -> edit ModelEvent {
+  @events.get(handle) else panic("a link leads to a reclaimed event")
+}
+
+fn Trial.picked(self, pick: u8?) -> Handle? {
+  if @events.is_empty() { none } else { @events.keys()[Int(try pick) % @events.size] }
+}
+
+fn Trial.note_needed(edit self, starts: [Handle?]) {
+  for handle in @reachable_from(starts) { @event(handle).needed_in = @cycles }
+}
+
+fn Trial.reachable_from(self, starts: [Handle?]) -> Set<Handle> {
+  var seen = Set<Handle>(), pending = copy starts
+  while pending.pop() is some(next) {
+    if next is some(handle) and not seen.has(handle) {
+      seen.add(handle)
+      pending.extend(@event(handle).links)
+    }
+  }
+
+  seen
+}
+
+test "any list of actions keeps the rules" (actions: List<Action>) {
+  var trial = Trial.new(each(0, 1, 3))
+  for action in actions { trial.act(action) }
+}
+
+// Generated lists are short, and seldom build a graph that takes several doses to scan.
+test "a long session keeps the rules" (seed: u32) {
+  var rng = random.new(seed), trial = Trial.new(12)
+  for _ in 0..400 { trial.act(random_action(edit rng)) }
+  expect trial.cycles >= 2
+}
+
+fn random_action(edit rng: random.Rng) -> Action {
+  target = if rng.below(4) == 0 { none } else { some(u8(rng.below(256))) }
+  match rng.below(12) {
+    0 | 1 => :allocate
+    2 => :set_root(rng.below(2) == 0, target)
+    3 => :retune(u8(rng.below(256)))
+    4..=7 => :set_link(u8(rng.below(256)), rng.below(2) == 0, target)
+    else => :collect(rng.below(4))
+  }
+}
