@@ -1,3 +1,5 @@
+import ./ring { checked_stretches }
+
 type Pool = Treadmill<Int, 2>
 
 test "an event holds its value, which can be changed in place" {
@@ -163,4 +165,96 @@ test "a dry pool recovers once the host lets go, and new events don't inherit ol
     event = pool.allocate(pitch)
     expect pool.link(event, 0) is none
   }
+}
+
+// A tiny pool has few enough states to visit them all, which covers histories of any length.
+// The counts only show that the search didn't stop early.
+test "every state of a pool of three events with one link keeps the rules" {
+  set_time_limit(120s)
+  expect explore(Treadmill<Int, 1>.new(3, 2, 0)) > 10_000
+}
+
+test "every state of a pool of two events with two links keeps the rules" {
+  set_time_limit(120s)
+  expect explore(Treadmill<Int, 2>.new(2, 2, 0)) > 5_000
+}
+
+// Tries every action in every state that a host can bring about, and returns the number of states.
+fn explore<n>(start: Treadmill<Int, n>) -> Size {
+  var seen = Set.of([shape(start)]), pending: List<Treadmill<Int, n>> = [start]
+  while pending.pop() is some(pool) {
+    expect_only_garbage_is_collected(pool)
+    for next in successors(pool) {
+      key = shape(next)
+      if not seen.has(key) {
+        seen.add(key)
+        pending.push(next)
+      }
+    }
+  }
+
+  seen.size
+}
+
+// Two more cycles leave exactly the reachable events, as they were.
+fn expect_only_garbage_is_collected<n>(pool: Treadmill<Int, n>) {
+  var reachable = Set.of(pool.roots)
+  for _ in pool.events {
+    for index in reachable.keys() {
+      if index != no_event { reachable.extend(pool.events[index].links) }
+    }
+  }
+
+  var later = copy pool
+  while later.completed_cycles() < pool.completed_cycles() + 2 { _ = later.collect(1) }
+  expect later.events == pool.events and later.roots == pool.roots
+  for index in 0..u32(pool.events.size) {
+    expect later.ring.is_in_use(index) == reachable.has(index)
+  }
+}
+
+fn successors<n>(pool: Treadmill<Int, n>) -> List<Treadmill<Int, n>> {
+  targets = (in_use(pool) + [no_event]).map(index => pool.handle_of(index))
+  var found = List<Treadmill<Int, n>>()
+  found.push(changed(pool, (edit next) => { _ = next.collect(1) }))
+  if pool.census().free > 0 {
+    found.push(changed(pool, (edit next) => { _ = next.allocate(0) }))
+  }
+
+  for target in targets {
+    for slot in 0..pool.root_count() {
+      found.push(changed(pool, (edit next) => next.set_root(slot, target)))
+    }
+
+    for source in targets.filter_map(handle => handle) {
+      for slot in 0..n {
+        found.push(changed(pool, (edit next) => next.set_link(source, slot, target)))
+      }
+    }
+  }
+
+  found
+}
+
+fn changed<P: Copy, E>(pool: P, change: fn(edit P) fails E) -> P fails E {
+  var next = copy pool
+  change(edit next)
+  next
+}
+
+// Describes a state by positions on the ring, leaving out which objects and cycle those happen to
+// be.
+fn shape<n>(pool: Treadmill<Int, n>) -> List<Int> {
+  order = in_use(pool)
+  references = pool.roots + order.flat_map(index => copy pool.events[index].links[..])
+  expect references.all(index => index == no_event or order.has(index))
+
+  census = pool.census()
+  counts: List<Int> = [census.unvisited, census.waiting, census.scanned, pool.roots_scanned]
+  counts + references.map(index => Int(order.find(index) else order.size))
+}
+
+fn in_use<n>(pool: Treadmill<Int, n>) -> List<u32> {
+  stretches = checked_stretches(pool.ring)
+  stretches.unvisited + stretches.waiting + stretches.scanned
 }
