@@ -3,14 +3,15 @@
 //
 // Following `next` leads through four stretches, any of which but the first may be empty:
 //
-//     first_free                          first_scanned
-//     v                                   v
-//     free ... unvisited ... waiting ...  scanned ... (and back to first_free)
+//     first_free              first_waiting   first_scanned
+//     v                       v               v
+//     free ... unvisited ...  waiting ...     scanned ... (and back to first_free)
 //
-// Two boundaries are kept as indexes, and the stretches' lengths give the other two.
+// An empty stretch's boundary rests on whatever follows it. Nothing needs to find the boundary
+// between free and unvisited, so that one is only kept as the free stretch's length.
 //
 // The ring has one more object than it will hand out, so the free stretch is never empty. That's
-// why neither index ever rests on an unvisited object, and why `shade` can unlink one without
+// why no index ever rests on an unvisited object, and why `shade` can unlink one without
 // looking at the boundaries.
 
 // Objects are linked by 32-bit indexes. One goes to the spare, and one is left to mean "no object".
@@ -26,6 +27,7 @@ type Node { next: u32, previous: u32, visited_in: Int }
 pub type Ring {
   nodes: List<Node>,
   first_free: u32,
+  first_waiting: u32,
   first_scanned: u32,
   pub readonly census: Census,
   // The number of the current cycle, which is also how many have been completed.
@@ -42,7 +44,7 @@ pub fn Ring.new(capacity: Capacity) -> Ring {
   })
 
   census = Census { free: capacity, unvisited: 0, waiting: 0, scanned: 0 }
-  Ring { nodes, first_free: 0, first_scanned: 0, census, cycle: 0 }
+  Ring { nodes, first_free: 0, first_waiting: 0, first_scanned: 0, census, cycle: 0 }
 }
 
 pub fn Ring.is_in_use(self, index: u32) -> Bool { @nodes[index].visited_in >= @cycle - 1 }
@@ -62,7 +64,10 @@ pub fn Ring.acquire(edit self) -> u32? {
   index
 }
 
-// Relinks an unvisited object at the end of the waiting stretch. Any other stays where it is.
+// Relinks an unvisited object at the start of the waiting stretch. Any other stays where it is.
+//
+// Objects are scanned from the other end, so the search is breadth first. That's faster than depth
+// first, where each step has to wait for the memory that the one before it asked for.
 pub fn Ring.shade(edit self, index: u32) {
   node = @nodes[index]
   if node.visited_in != @cycle - 1 { return }
@@ -70,10 +75,11 @@ pub fn Ring.shade(edit self, index: u32) {
   @nodes[node.previous].next = node.next
   @nodes[node.next].previous = node.previous
 
-  previous = @nodes[@first_scanned].previous
-  @nodes[index] = Node { next: @first_scanned, previous, visited_in: @cycle }
+  previous = @nodes[@first_waiting].previous
+  @nodes[index] = Node { next: @first_waiting, previous, visited_in: @cycle }
   @nodes[previous].next = index
-  @nodes[@first_scanned].previous = index
+  @nodes[@first_waiting].previous = index
+  @first_waiting = index
   @census.unvisited -= 1
   @census.waiting += 1
 }
@@ -101,6 +107,7 @@ pub fn Ring.flip(edit self) -> Size {
     scanned: 0,
   }
 
+  @first_waiting = @first_free
   @first_scanned = @first_free
   @cycle += 1
   freed

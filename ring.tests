@@ -18,6 +18,7 @@ pub fn checked_stretches(ring: Ring) -> Stretches {
   waiting_from = unvisited_from + ring.census.unvisited
   scanned_from = waiting_from + ring.census.waiting
   expect scanned_from + ring.census.scanned == order.size
+  expect ring.first_waiting == order[waiting_from % order.size]
   expect ring.first_scanned == order[scanned_from % order.size]
   for position, index in order {
     expect ring.is_in_use(index) == (position >= unvisited_from)
@@ -80,7 +81,7 @@ test "the ring agrees with four plain lists" (steps: List<Step>) {
         index = u32(Int(pick) % (capacity + 1))
         ring.shade(index)
         if lists.unvisited.find(index) is some(at) {
-          lists.waiting.push(lists.unvisited.remove(at))
+          lists.waiting.insert(0, lists.unvisited.remove(at))
         }
       }
       :scan => {

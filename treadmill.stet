@@ -119,11 +119,14 @@ pub fn Treadmill.set_link(edit self, source: Handle, slot: Size, target: Handle?
 // the cycle, so that a large dose isn't spent on scanning the same events again.
 pub fn Treadmill.collect(edit self, dose: Size) -> Progress {
   for step in 0..dose {
-    if @ring.next_to_scan() is some(index) {
-      for target in @events[index].links { shade(edit @ring, target) }
-    } else if @roots_scanned < @roots.size {
+    if @roots_scanned < @roots.size {
       shade(edit @ring, @roots[@roots_scanned])
       @roots_scanned += 1
+    } else if @ring.next_to_scan() is some(index) {
+      for target in @events[index].links {
+        @events.prefetch(target)  // Its links will be in the cache when its turn comes.
+        shade(edit @ring, target)
+      }
     } else {
       @roots_scanned = 0
       return Progress { steps: step + 1, completed_cycle: true, freed: @ring.flip() }

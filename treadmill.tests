@@ -93,7 +93,7 @@ test "a cycle takes a step for each root and each reachable event, and one to fi
 
   expect pool.collect(0) == Progress { steps: 0, completed_cycle: false, freed: 0 }
   expect pool.collect(5) == Progress { steps: 5, completed_cycle: false, freed: 0 }
-  expect pool.census() == Census { free: 0, unvisited: 45, waiting: 1, scanned: 4 }
+  expect pool.census() == Census { free: 0, unvisited: 47, waiting: 1, scanned: 2 }
   expect pool.collect(8) == Progress { steps: 8, completed_cycle: false, freed: 0 }
   expect pool.collect(8) == Progress { steps: 1, completed_cycle: true, freed: 40 }
 }
