@@ -30,6 +30,7 @@ pub type Treadmill<T: Plain, link_count> {
   roots: List<u32>,
   roots_scanned: Size = 0,
 }
+  claim @events.size <= no_event  // No event's index can be mistaken for an empty link.
 
 // What one call of `collect` did. Events are only freed by the call that completes a cycle.
 pub data Progress { steps: Size, completed_cycle: Bool, freed: Size }
@@ -64,6 +65,10 @@ pub fn Treadmill.new(capacity: Capacity, root_count: Size, blank: T) -> Treadmil
 // The event outlives the current cycle, but link it from a root before the next `collect` to be
 // sure of keeping it.
 pub fn Treadmill.allocate(edit self, value: T) -> Handle fails PoolDry {
+  claim fails == ((old self).census().free == 0)
+  claim if fails { identical(self, old self) }
+  claim if succeeds { identical(@get(result), some(value)) }
+
   index = @ring.acquire() else fail PoolDry {}
   @events[index] = Event { born_in: @ring.cycle, links: [no_event; link_count], value }
   Handle { index, born_in: @ring.cycle }
@@ -91,6 +96,8 @@ pub fn Treadmill.root(self, slot: Size) -> Handle? {
 // Makes a root hold an event, or with none, lets go of the one that it held.
 pub fn Treadmill.set_root(edit self, slot: Size, target: Handle?) fails Reclaimed {
   require slot < @root_count()
+  claim fails == (target is some(handle) and not (old self).has(handle))
+  claim if succeeds { @root(slot) == target } else { identical(self, old self) }
 
   index = @index_of(target)
   if slot < @roots_scanned { shade(edit @ring, index) }  // This is the barrier.
@@ -107,6 +114,9 @@ pub fn Treadmill.link(self, source: Handle, slot: Size) -> Handle? fails Reclaim
 // Points one of an event's links at an event, or with none, clears it.
 pub fn Treadmill.set_link(edit self, source: Handle, slot: Size, target: Handle?) fails Reclaimed {
   require slot < link_count
+  claim fails
+    == (not (old self).has(source) or (target is some(handle) and not (old self).has(handle)))
+  claim if succeeds { @link(source, slot) == target } else { identical(self, old self) }
 
   from = @index_of(source)
   to = @index_of(target)
@@ -118,7 +128,16 @@ pub fn Treadmill.set_link(edit self, source: Handle, slot: Size, target: Handle?
 // the cycle, and takes the same time however large the pool is. The call ends early if it completes
 // the cycle, so that a large dose isn't spent on scanning the same events again.
 pub fn Treadmill.collect(edit self, dose: Size) -> Progress {
+  claim identical(@events, old @events) and @roots == old @roots
+  claim @completed_cycles() == (old self).completed_cycles() + Int(result.completed_cycle)
+  claim result.steps <= dose
+
+  // Until the cycle ends, each step of the dose scans exactly one root or event.
+  claim result.completed_cycle or @scanned_so_far() == (old self).scanned_so_far() + dose
+
   for step in 0..dose {
+    invariant @scanned_so_far() == (old self).scanned_so_far() + step
+
     if @roots_scanned < @roots.size {
       shade(edit @ring, @roots[@roots_scanned])
       @roots_scanned += 1
@@ -142,6 +161,8 @@ pub fn Treadmill.root_count(self) -> Size { @roots.size }
 pub fn Treadmill.census(self) -> Census { @ring.census }
 
 pub fn Treadmill.completed_cycles(self) -> Int { @ring.cycle }
+
+spec fn Treadmill.scanned_so_far(self) -> Int { @roots_scanned + @ring.census.scanned }
 
 fn Treadmill.index_of(self, target: Handle?) -> u32 fails Reclaimed {
   handle = target else return no_event
