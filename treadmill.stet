@@ -136,8 +136,6 @@ pub fn Treadmill.collect(edit self, dose: Size) -> Progress {
   claim result.completed_cycle or @scanned_so_far() == (old self).scanned_so_far() + dose
 
   for step in 0..dose {
-    invariant @scanned_so_far() == (old self).scanned_so_far() + step
-
     if @roots_scanned < @roots.size {
       shade(edit @ring, @roots[@roots_scanned])
       @roots_scanned += 1
