@@ -15,3 +15,13 @@
 6. The collector never does more work than the dose that I grant, and nothing uses the heap once
    the pool is made, so I never hear a click.
 7. A handle to a reclaimed event finds nothing, and never the event that took its place.
+
+## Other rules
+- A new event always outlives the cycle in which it was made, and so the next `collect`, even if
+  nothing refers to it.
+- Garbage can be read, edited and stored again until it's collected, and its links still lead to
+  whole events.
+- A dry pool doesn't start a collection, since that would be work that the host hadn't granted.
+- A dose of 0 does nothing.
+- A pool holds at most 4,294,967,294 events, since they're linked by 32-bit indexes. Its ring has
+  one spare object beyond that capacity, which the census leaves out.
