@@ -14,15 +14,15 @@
 // why no index ever rests on an unvisited object, and why `shade` can unlink one without
 // looking at the boundaries.
 
+import ./stamps { Stamps }
+
 // Objects are linked by 32-bit indexes. One goes to the spare, and one is left to mean "no object".
 pub type Capacity = Int where 0 <= it <= 0xffff_fffe
 
 // How many objects are in each stretch. The spare isn't counted, so they add up to the capacity.
 pub data Census { free: Size, unvisited: Size, waiting: Size, scanned: Size }
 
-// An object is waiting or scanned if it was visited in this cycle, unvisited if that was in the
-// last one, and otherwise free. So counting a cycle recolors every object without touching any.
-type Node { next: u32, previous: u32, visited_in: Int }
+type Node { next: u32, previous: u32 }
 
 pub type Ring {
   nodes: List<Node>,
@@ -30,53 +30,47 @@ pub type Ring {
   first_waiting: u32,
   first_scanned: u32,
   pub readonly census: Census,
-  // The number of the current cycle, which is also how many have been completed.
-  pub readonly cycle: Int,
-} where cycle >= 0
-
-const never_visited = -2
+  pub readonly stamps: Stamps,
+}
 
 pub fn Ring.new(capacity: Capacity) -> Ring {
   nodes = List.filled_by(capacity + 1, index => Node {
     next: u32(if index == capacity { 0 } else { index + 1 }),
     previous: u32(if index == 0 { capacity } else { index - 1 }),
-    visited_in: never_visited,
   })
 
   census = Census { free: capacity, unvisited: 0, waiting: 0, scanned: 0 }
-  Ring { nodes, first_free: 0, first_waiting: 0, first_scanned: 0, census, cycle: 0 }
+  stamps = Stamps.new(nodes.size)
+  Ring { nodes, first_free: 0, first_waiting: 0, first_scanned: 0, census, stamps }
 }
-
-pub fn Ring.is_in_use(self, index: u32) -> Bool { @nodes[index].visited_in >= @cycle - 1 }
-
-// Whether an object is waiting or scanned, and so will outlive this cycle.
-pub fn Ring.is_visited(self, index: u32) -> Bool { @nodes[index].visited_in == @cycle }
 
 // Makes the first free object the last scanned one, and returns it.
 pub fn Ring.acquire(edit self) -> u32? {
   if @census.free == 0 { return none }
 
   index = @first_free
-  @nodes[index].visited_in = @cycle
+  @stamps.reuse(index)
   @first_free = @nodes[index].next
   @census.free -= 1
   @census.scanned += 1
   index
 }
 
-// Relinks an unvisited object at the start of the waiting stretch. Any other stays where it is.
+// Relinks an unvisited object at the start of the waiting stretch. Any other that's in use stays
+// where it is.
 //
 // Objects are scanned from the other end, so the search is breadth first. That's faster than depth
 // first, where each step has to wait for the memory that the one before it asked for.
 pub fn Ring.shade(edit self, index: u32) {
-  node = @nodes[index]
-  if node.visited_in != @cycle - 1 { return }
+  if not @stamps.is_unvisited(index) { return }
 
+  @stamps.visit(index)
+  node = @nodes[index]
   @nodes[node.previous].next = node.next
   @nodes[node.next].previous = node.previous
 
   previous = @nodes[@first_waiting].previous
-  @nodes[index] = Node { next: @first_waiting, previous, visited_in: @cycle }
+  @nodes[index] = Node { next: @first_waiting, previous }
   @nodes[previous].next = index
   @nodes[@first_waiting].previous = index
   @first_waiting = index
@@ -109,6 +103,6 @@ pub fn Ring.flip(edit self) -> Size {
 
   @first_waiting = @first_free
   @first_scanned = @first_free
-  @cycle += 1
+  @stamps.next_cycle()
   freed
 }

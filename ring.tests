@@ -21,8 +21,10 @@ pub fn checked_stretches(ring: Ring) -> Stretches {
   expect ring.first_waiting == order[waiting_from % order.size]
   expect ring.first_scanned == order[scanned_from % order.size]
   for position, index in order {
-    expect ring.is_in_use(index) == (position >= unvisited_from)
-    expect ring.is_visited(index) == (position >= waiting_from)
+    expect ring.stamps.is_in_use(index) == (position >= unvisited_from)
+    if position >= unvisited_from {
+      expect ring.stamps.is_unvisited(index) == (position < waiting_from)
+    }
   }
 
   Stretches {
@@ -79,7 +81,7 @@ test "the ring agrees with four plain lists" (steps: List<Step>) {
       }
       :shade(pick) => {
         index = u32(Int(pick) % (capacity + 1))
-        ring.shade(index)
+        if not lists.free.has(index) { ring.shade(index) }
         if lists.unvisited.find(index) is some(at) {
           lists.waiting.insert(0, lists.unvisited.remove(at))
         }

@@ -14,14 +14,12 @@ pub type Census = ring.Census
 
 // Refers to an event, but doesn't keep it alive. Once the event is reclaimed, its handle never
 // finds anything again. Nothing ties a handle to one pool, so use it only with its own.
-//
-// An object is handed out at most once in a cycle, so the cycle's number tells its events apart.
-pub type Handle { index: u32, born_in: Int }
+pub type Handle { index: u32, generation: Int }
 
 // A root or a link is a bare index, since the event that it leads to can't be reclaimed.
 const no_event: u32 = 0xffff_ffff
 
-type Event<T: Plain, link_count> { born_in: Int, links: [u32; link_count], value: T }
+type Event<T: Plain, link_count> { links: [u32; link_count], value: T }
 
 // A pool of events, each of which holds a T and has link_count links to other events.
 pub type Treadmill<T: Plain, link_count> {
@@ -52,7 +50,7 @@ Reclaimed is Shown {
 // Makes a pool of free events and empty roots. This is the only call that uses the heap. The blank
 // value fills the memory of events that haven't been used yet, and is never returned.
 pub fn Treadmill.new(capacity: Capacity, root_count: Size, blank: T) -> Treadmill<T, link_count> {
-  unused = Event { born_in: 0, links: [no_event; link_count], value: blank }
+  unused = Event { links: [no_event; link_count], value: blank }
   Treadmill {
     ring: Ring.new(capacity),
     events: List.filled(capacity + 1, unused),
@@ -65,20 +63,18 @@ pub fn Treadmill.new(capacity: Capacity, root_count: Size, blank: T) -> Treadmil
 // The event outlives the current cycle, but link it from a root before the next `collect` to be
 // sure of keeping it.
 pub fn Treadmill.allocate(edit self, value: T) -> Handle fails PoolDry {
-  claim fails == ((old self).census().free == 0)
-  claim if fails { identical(self, old self) }
-  claim if succeeds { identical(@get(result), some(value)) }
+  tested claim fails == ((old self).census().free == 0)
+  tested claim if fails { identical(self, old self) }
+  tested claim if succeeds { identical(@get(result), some(value)) }
 
   index = @ring.acquire() else fail PoolDry {}
-  @events[index] = Event { born_in: @ring.cycle, links: [no_event; link_count], value }
-  Handle { index, born_in: @ring.cycle }
+  @events[index] = Event { links: [no_event; link_count], value }
+  Handle { index, generation: @ring.stamps.generation(index) }
 }
 
 // Whether a handle's event is still in the pool. Garbage is, until it's collected.
 pub fn Treadmill.has(self, handle: Handle) -> Bool {
-  @events.get(handle.index) is some(event)
-    and event.born_in == handle.born_in
-    and @ring.is_in_use(handle.index)
+  @ring.stamps.has(handle.index, handle.generation)
 }
 
 // Returns an event's value itself, so "if edit pool.get(handle) is some(note)" changes it in place.
@@ -96,8 +92,8 @@ pub fn Treadmill.root(self, slot: Size) -> Handle? {
 // Makes a root hold an event, or with none, lets go of the one that it held.
 pub fn Treadmill.set_root(edit self, slot: Size, target: Handle?) fails Reclaimed {
   require slot < @root_count()
-  claim fails == (target is some(handle) and not (old self).has(handle))
-  claim if succeeds { @root(slot) == target } else { identical(self, old self) }
+  tested claim fails == (target is some(handle) and not (old self).has(handle))
+  tested claim if succeeds { @root(slot) == target } else { identical(self, old self) }
 
   index = @index_of(target)
   if slot < @roots_scanned { shade(edit @ring, index) }  // This is the barrier.
@@ -114,13 +110,13 @@ pub fn Treadmill.link(self, source: Handle, slot: Size) -> Handle? fails Reclaim
 // Points one of an event's links at an event, or with none, clears it.
 pub fn Treadmill.set_link(edit self, source: Handle, slot: Size, target: Handle?) fails Reclaimed {
   require slot < link_count
-  claim fails
+  tested claim fails
     == (not (old self).has(source) or (target is some(handle) and not (old self).has(handle)))
-  claim if succeeds { @link(source, slot) == target } else { identical(self, old self) }
+  tested claim if succeeds { @link(source, slot) == target } else { identical(self, old self) }
 
   from = @index_of(source)
   to = @index_of(target)
-  if @ring.is_visited(from) { shade(edit @ring, to) }  // This is the barrier.
+  if not @ring.stamps.is_unvisited(from) { shade(edit @ring, to) }  // This is the barrier.
   @events[from].links[slot] = to
 }
 
@@ -128,12 +124,12 @@ pub fn Treadmill.set_link(edit self, source: Handle, slot: Size, target: Handle?
 // the cycle, and takes the same time however large the pool is. The call ends early if it completes
 // the cycle, so that a large dose isn't spent on scanning the same events again.
 pub fn Treadmill.collect(edit self, dose: Size) -> Progress {
-  claim identical(@events, old @events) and @roots == old @roots
-  claim @completed_cycles() == (old self).completed_cycles() + Int(result.completed_cycle)
-  claim result.steps <= dose
+  tested claim identical(@events, old @events) and @roots == old @roots
+  tested claim @completed_cycles() == (old self).completed_cycles() + Int(result.completed_cycle)
+  tested claim result.steps <= dose
 
   // Until the cycle ends, each step of the dose scans exactly one root or event.
-  claim result.completed_cycle or @scanned_so_far() == (old self).scanned_so_far() + dose
+  tested claim result.completed_cycle or @scanned_so_far() == (old self).scanned_so_far() + dose
 
   for step in 0..dose {
     if @roots_scanned < @roots.size {
@@ -158,7 +154,7 @@ pub fn Treadmill.root_count(self) -> Size { @roots.size }
 // How many events are in each stretch of the ring.
 pub fn Treadmill.census(self) -> Census { @ring.census }
 
-pub fn Treadmill.completed_cycles(self) -> Int { @ring.cycle }
+pub fn Treadmill.completed_cycles(self) -> Int { @ring.stamps.cycle }
 
 spec fn Treadmill.scanned_so_far(self) -> Int { @roots_scanned + @ring.census.scanned }
 
@@ -169,7 +165,11 @@ fn Treadmill.index_of(self, target: Handle?) -> u32 fails Reclaimed {
 }
 
 fn Treadmill.handle_of(self, index: u32) -> Handle? {
-  if index == no_event { none } else { Handle { index, born_in: @events[index].born_in } }
+  if index == no_event {
+    none
+  } else {
+    Handle { index, generation: @ring.stamps.generation(index) }
+  }
 }
 
 fn shade(edit colors: Ring, target: u32) {

@@ -209,7 +209,7 @@ fn expect_only_garbage_is_collected<n>(pool: Treadmill<Int, n>) {
   while later.completed_cycles() < pool.completed_cycles() + 2 { _ = later.collect(1) }
   expect later.events == pool.events and later.roots == pool.roots
   for index in 0..u32(pool.events.size) {
-    expect later.ring.is_in_use(index) == reachable.has(index)
+    expect later.ring.stamps.is_in_use(index) == reachable.has(index)
   }
 }
 

@@ -1,0 +1,78 @@
+type Step = reuse(u8) | visit(u8) | next_cycle | wait(u8)
+
+// With 3 bits of color they repeat every 8 cycles, and with 30 the second generation overflows.
+test "stamps agree with plain numbers that never run out" (steps: List<Step>) {
+  count = each(1, 3, 255)
+  var stamps = with_color_bits(count, each(3, 30))
+  var visited_in = List.filled(count, -2), generations = List.filled(count, List<Int>())
+  for step in steps {
+    match step {
+      :reuse(pick) => {
+        index = u32(Int(pick) % count)
+        if visited_in[index] < stamps.cycle - 1 {
+          stamps.reuse(index)
+          visited_in[index] = stamps.cycle
+          generations[index].push(stamps.generation(index))
+        }
+      }
+      :visit(pick) => {
+        index = u32(Int(pick) % count)
+        if visited_in[index] == stamps.cycle - 1 {
+          stamps.visit(index)
+          visited_in[index] = stamps.cycle
+        }
+      }
+      :next_cycle => stamps.next_cycle()
+      :wait(cycles) => for _ in 0..cycles % 20 { stamps.next_cycle() }
+    }
+
+    for index in 0..u32(count) {
+      is_in_use = visited_in[index] >= stamps.cycle - 1
+      expect stamps.is_in_use(index) == is_in_use
+      if is_in_use {
+        expect stamps.is_unvisited(index) == (visited_in[index] < stamps.cycle)
+      }
+
+      for at, generation in generations[index] {
+        expect stamps.has(index, generation) == (is_in_use and at == generations[index].size - 1)
+      }
+    }
+  }
+}
+
+test "an object's generations stay apart after its stamp is full" {
+  var stamps = with_color_bits(1, 29), generations = List<Int>()
+  for _ in 0..20 {
+    stamps.reuse(0)
+    expect generations.all(generation => not stamps.has(0, generation))
+    generations.push(stamps.generation(0))
+    for is_in_use in [true, true, false] {
+      expect stamps.has(0, stamps.generation(0)) == is_in_use
+      stamps.next_cycle()
+    }
+  }
+
+  expect stamps.overflow[0] > 10
+}
+
+// The counts are on each side of one that needs another bit of color.
+test "a free object stays free however many cycles go by" {
+  count = each(1, 8191, 8192, 16_383, 16_384)
+  var stamps = Stamps.new(count)
+  ends = [u32(0), u32(count - 1)]
+  stamps.reuse(each(ends))
+  for _ in 0..each(0, 1) { stamps.next_cycle() }
+  stamps.next_cycle()
+  for _ in 0..3 * stamps.color_mask {
+    stamps.next_cycle()
+    expect ends.all(index => not stamps.is_in_use(index))
+  }
+}
+
+test "no generation finds a free object, even one from another pool" {
+  var stamps = Stamps.new(1)
+  for _ in 0..4 {
+    for generation in 0..1024 { expect not stamps.has(0, generation) }
+    stamps.next_cycle()
+  }
+}
