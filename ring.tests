@@ -5,19 +5,20 @@ pub data Stretches { free: List<u32>, unvisited: List<u32>, waiting: List<u32>, 
 // stamped with the color of its stretch.
 pub fn checked_stretches(ring: Ring) -> Stretches {
   var order = List<u32>(), at = ring.first_free
-  for _ in ring.nodes {
+  for _ in ring.nodes[1..] {
     order.push(at)
     expect ring.nodes[ring.nodes[at].next].previous == at
     at = ring.nodes[at].next
   }
 
   expect at == ring.first_free
-  expect order.sorted() == List.filled_by(ring.nodes.size, index => u32(index))
+  expect order.sorted() == List.filled_by(ring.nodes.size - 1, index => u32(index + 1))
+  expect ring.stamps.is_in_use(no_object) and not ring.stamps.is_unvisited(no_object)
 
-  unvisited_from = ring.census.free + 1
-  waiting_from = unvisited_from + ring.census.unvisited
-  scanned_from = waiting_from + ring.census.waiting
-  expect scanned_from + ring.census.scanned == order.size
+  unvisited_from = ring.census().free + 1
+  waiting_from = unvisited_from + ring.census().unvisited
+  scanned_from = waiting_from + ring.census().waiting
+  expect scanned_from + ring.census().scanned == order.size
   expect ring.first_waiting == order[waiting_from % order.size]
   expect ring.first_scanned == order[scanned_from % order.size]
   for position, index in order {
@@ -37,19 +38,19 @@ pub fn checked_stretches(ring: Ring) -> Stretches {
 
 test "an object goes from free to scanned, unvisited, waiting and scanned again" {
   var ring = Ring.new(3)
-  expect ring.acquire() == 0 and ring.acquire() == 1
+  expect ring.acquire() == 1 and ring.acquire() == 2
   expect checked_stretches(ring)
-    == Stretches { free: [2, 3], unvisited: [], waiting: [], scanned: [0, 1] }
+    == Stretches { free: [3, 4], unvisited: [], waiting: [], scanned: [1, 2] }
 
   expect ring.flip() == 0
-  ring.shade(0)
+  ring.shade(1)
   expect checked_stretches(ring)
-    == Stretches { free: [2, 3], unvisited: [1], waiting: [0], scanned: [] }
+    == Stretches { free: [3, 4], unvisited: [2], waiting: [1], scanned: [] }
 
-  expect ring.next_to_scan() == 0 and ring.next_to_scan() is none
+  expect ring.next_to_scan() == 1 and ring.next_to_scan() is none
   expect ring.flip() == 1
   expect checked_stretches(ring)
-    == Stretches { free: [2, 3, 1], unvisited: [0], waiting: [], scanned: [] }
+    == Stretches { free: [3, 4, 2], unvisited: [1], waiting: [], scanned: [] }
 }
 
 test "ending a cycle frees all the garbage without touching an object" {
@@ -60,13 +61,23 @@ test "ending a cycle frees all the garbage without touching an object" {
   expect ring.nodes == before and checked_stretches(ring).free.size == 101
 }
 
-type Step = acquire | shade(u8) | scan | flip
+// Picks an object that's in use, or no object.
+fn Stretches.picked(self, pick: u8) -> u32 {
+  choices = @unvisited + @waiting + @scanned + [no_object]
+  choices[Int(pick) % choices.size]
+}
+
+fn Stretches.shade(edit self, index: u32) {
+  if @unvisited.find(index) is some(at) { @waiting.insert(0, @unvisited.remove(at)) }
+}
+
+type Step = acquire | shade(u8) | shade_all(List<u8>) | scan | scan_batch(u8) | flip
 
 test "the ring agrees with four plain lists" (steps: List<Step>) {
-  capacity = each(0, 1, 2, 6)
+  capacity = each(0, 1, 2, 6, 40)
   var ring = Ring.new(capacity)
   var lists = Stretches {
-    free: List.filled_by(capacity + 1, index => u32(index)),
+    free: List.filled_by(capacity + 1, index => u32(index + 1)),
     unvisited: [],
     waiting: [],
     scanned: [],
@@ -80,16 +91,27 @@ test "the ring agrees with four plain lists" (steps: List<Step>) {
         if expected is some(index) { lists.scanned.push(index) }
       }
       :shade(pick) => {
-        index = u32(Int(pick) % (capacity + 1))
-        if not lists.free.has(index) { ring.shade(index) }
-        if lists.unvisited.find(index) is some(at) {
-          lists.waiting.insert(0, lists.unvisited.remove(at))
-        }
+        index = lists.picked(pick)
+        ring.shade(index)
+        lists.shade(index)
+      }
+      :shade_all(picks) => {
+        objects = picks.map(pick => lists.picked(pick))
+        ring.shade_all(objects)
+        for index in objects { lists.shade(index) }
       }
       :scan => {
         expected = lists.waiting.pop()
         expect ring.next_to_scan() == expected
         if expected is some(index) { lists.scanned.insert(0, index) }
+      }
+      :scan_batch(pick) => if not lists.waiting.is_empty() {
+        var batch = List.filled(1 + Int(pick) % lists.waiting.size, no_object)
+        ring.next_batch(edit batch)
+        for index in batch {
+          expect lists.waiting.pop() == index
+          lists.scanned.insert(0, index)
+        }
       }
       :flip => if lists.waiting.is_empty() {
         expect ring.flip() == lists.unvisited.size

@@ -55,6 +55,10 @@ fn color_of(cycle: Int, color_mask: u32) -> u32 {
   low_bits ^ (low_bits >> 1)
 }
 
+pub fn Stamps.size(self) -> Size { @words.size }
+
+pub inline fn Stamps.prefetch(self, index: u32) { @words.prefetch(index) }
+
 pub fn Stamps.is_in_use(self, index: u32) -> Bool {
   (@words[index] ^ @visited_color) & @color_mask & ~@unvisited_bit == 0
 }

@@ -7,17 +7,19 @@
 
 pub module
 
-import ./ring { Ring }
+import hint
+import ./ring { Ring, no_object }
+import ./stamps { Stamps }
 
 pub type Capacity = ring.Capacity
 pub type Census = ring.Census
 
 // Refers to an event, but doesn't keep it alive. Once the event is reclaimed, its handle never
 // finds anything again. Nothing ties a handle to one pool, so use it only with its own.
-pub type Handle { index: u32, generation: Int }
+pub type Handle { index: u32, generation: Int } where index != no_event
 
 // A root or a link is a bare index, since the event that it leads to can't be reclaimed.
-const no_event: u32 = 0xffff_ffff
+const no_event = no_object
 
 type Event<T: Plain, link_count> { links: [u32; link_count], value: T }
 
@@ -27,8 +29,16 @@ pub type Treadmill<T: Plain, link_count> {
   events: List<Event<T, link_count>>,
   roots: List<u32>,
   roots_scanned: Size = 0,
-}
-  claim @events.size <= no_event  // No event's index can be mistaken for an empty link.
+  // These are scratch space for a batch of waiting events, and for those that they lead to.
+  batch: List<u32>,
+  found: List<u32>,
+} where events.size == ring.stamps.size()
+
+// Fewer roots or events than this are scanned one at a time.
+const min_batch = 8
+
+// A batch's scratch space should stay in the processor's nearest cache.
+const max_batch = 1024
 
 // What one call of `collect` did. Events are only freed by the call that completes a cycle.
 pub data Progress { steps: Size, completed_cycle: Bool, freed: Size }
@@ -51,10 +61,13 @@ Reclaimed is Shown {
 // value fills the memory of events that haven't been used yet, and is never returned.
 pub fn Treadmill.new(capacity: Capacity, root_count: Size, blank: T) -> Treadmill<T, link_count> {
   unused = Event { links: [no_event; link_count], value: blank }
+  batch_size = min(capacity, max_batch)
   Treadmill {
     ring: Ring.new(capacity),
-    events: List.filled(capacity + 1, unused),
-    roots: List.filled(root_count, no_event),
+    events: List.filled_by(capacity + 2, _ => unused),
+    roots: List.filled_by(root_count, _ => no_event),
+    batch: List.filled(batch_size, no_event),
+    found: List.filled(batch_size * link_count, no_event),
   }
 }
 
@@ -96,7 +109,7 @@ pub fn Treadmill.set_root(edit self, slot: Size, target: Handle?) fails Reclaime
   tested claim if succeeds { @root(slot) == target } else { identical(self, old self) }
 
   index = @index_of(target)
-  if slot < @roots_scanned { shade(edit @ring, index) }  // This is the barrier.
+  if slot < @roots_scanned { @ring.shade(index) }  // This is the barrier.
   @roots[slot] = index
 }
 
@@ -116,7 +129,7 @@ pub fn Treadmill.set_link(edit self, source: Handle, slot: Size, target: Handle?
 
   from = @index_of(source)
   to = @index_of(target)
-  if not @ring.stamps.is_unvisited(from) { shade(edit @ring, to) }  // This is the barrier.
+  if not @ring.stamps.is_unvisited(from) { @ring.shade(to) }  // This is the barrier.
   @events[from].links[slot] = to
 }
 
@@ -131,32 +144,73 @@ pub fn Treadmill.collect(edit self, dose: Size) -> Progress {
   // Until the cycle ends, each step of the dose scans exactly one root or event.
   tested claim result.completed_cycle or @scanned_so_far() == (old self).scanned_so_far() + dose
 
-  for step in 0..dose {
-    if @roots_scanned < @roots.size {
-      shade(edit @ring, @roots[@roots_scanned])
+  var left = dose
+  while left > 0 and @roots_scanned < @roots.size {
+    count = min(left, @roots.size - @roots_scanned)
+    if count >= min_batch {
+      @ring.shade_all(@roots[@roots_scanned..@roots_scanned + count])
+      @roots_scanned += count
+      left -= count
+    } else {
+      @ring.shade(@roots[@roots_scanned])
       @roots_scanned += 1
+      left -= 1
+    }
+  }
+
+  while left > 0 {
+    count = min(min(left, @ring.waiting), @batch.size)
+    if count >= min_batch {
+      @scan_batch(count)
+      left -= count
     } else if @ring.next_to_scan() is some(index) {
-      for target in @events[index].links {
-        @events.prefetch(target)  // Its links will be in the cache when its turn comes.
-        shade(edit @ring, target)
-      }
+      for target in @events[index].links { @ring.shade(target) }
+      left -= 1
     } else {
       @roots_scanned = 0
-      return Progress { steps: step + 1, completed_cycle: true, freed: @ring.flip() }
+      return Progress { steps: dose - left + 1, completed_cycle: true, freed: @ring.flip() }
     }
   }
 
   Progress { steps: dose, completed_cycle: false, freed: 0 }
 }
 
+// Does the same as scanning that many events one at a time. But nothing here branches on a color or
+// waits for the read before it, so many cache misses overlap.
+fn Treadmill.scan_batch(edit self, count: Size) {
+  hint.no_inline()
+
+  @ring.next_batch(edit @batch[..count])
+  kept = find_unvisited(@batch[..count], @events, @ring.stamps, edit @found)
+  @ring.shade_all(@found[..kept])
+}
+
+fn find_unvisited<T: Plain, n>(
+  batch: [u32],
+  events: [Event<T, n>],
+  stamps: Stamps,
+  edit found: [u32],
+) -> Size {
+  var kept = 0
+  for at, index in batch {
+    if batch.get(at + 32) is some(later) { events.prefetch(later) }
+    for target in events[index].links {
+      found[kept] = target
+      kept += Int(stamps.is_unvisited(target))
+    }
+  }
+
+  kept
+}
+
 pub fn Treadmill.root_count(self) -> Size { @roots.size }
 
 // How many events are in each stretch of the ring.
-pub fn Treadmill.census(self) -> Census { @ring.census }
+pub fn Treadmill.census(self) -> Census { @ring.census() }
 
 pub fn Treadmill.completed_cycles(self) -> Int { @ring.stamps.cycle }
 
-spec fn Treadmill.scanned_so_far(self) -> Int { @roots_scanned + @ring.census.scanned }
+spec fn Treadmill.scanned_so_far(self) -> Int { @roots_scanned + @census().scanned }
 
 fn Treadmill.index_of(self, target: Handle?) -> u32 fails Reclaimed {
   handle = target else return no_event
@@ -170,8 +224,4 @@ fn Treadmill.handle_of(self, index: u32) -> Handle? {
   } else {
     Handle { index, generation: @ring.stamps.generation(index) }
   }
-}
-
-fn shade(edit colors: Ring, target: u32) {
-  if target != no_event { colors.shade(target) }
 }

@@ -208,7 +208,7 @@ fn expect_only_garbage_is_collected<n>(pool: Treadmill<Int, n>) {
   var later = copy pool
   while later.completed_cycles() < pool.completed_cycles() + 2 { _ = later.collect(1) }
   expect later.events == pool.events and later.roots == pool.roots
-  for index in 0..u32(pool.events.size) {
+  for index in 1..u32(pool.events.size) {
     expect later.ring.stamps.is_in_use(index) == reachable.has(index)
   }
 }
