@@ -15,6 +15,7 @@
 // looking at the boundaries.
 
 import hint
+import ./recent { Recent }
 import ./stamps { Stamps }
 
 // Objects are linked by 32-bit indexes. One goes to the spare, and one is left to mean "no object".
@@ -31,21 +32,20 @@ type Node { next: u32, previous: u32 }
 pub type Ring {
   nodes: List<Node>,
   pub readonly stamps: Stamps,
-  first_free: u32 = 1,
+  pub readonly first_free: u32 = 1,
   first_waiting: u32 = 1,
   first_scanned: u32 = 1,
   // These are the stretches' lengths. The scanned stretch has the rest.
   free: u32,
   unvisited: u32 = 0,
   pub readonly waiting: u32 = 0,
-  // The objects that were shaded last, in a circular buffer. Reading the waiting stretch from here
-  // is much faster than following its links, where each read has to wait for the one before it.
-  shaded: List<u32>,
-  shaded_end: u32 = 0,
-} where nodes.size == stamps.size(), shaded.size.is_power_of_two()
+  // The objects that were shaded last. Reading the waiting stretch from here is much faster than
+  // following its links, where each read has to wait for the one before it.
+  shaded: Recent,
+} where nodes.size == stamps.size()
   claim Int(@free) + @unvisited + @waiting <= @nodes.size - 2
 
-// How many passes ahead a loop asks for memory.
+// How many objects ahead `relink_all` asks for memory.
 const lookahead = 12
 
 pub fn Ring.new(capacity: Capacity) -> Ring {
@@ -59,7 +59,7 @@ pub fn Ring.new(capacity: Capacity) -> Ring {
   stamps.reuse(no_object)
 
   // It's rare for more than an eighth of a pool to be waiting at once.
-  shaded = List.filled_by(1 << (capacity / 8).bit_width(), _ => no_object)
+  shaded = Recent.new(capacity / 8)
   Ring { nodes, stamps, free: u32(capacity), shaded }
 }
 
@@ -69,13 +69,17 @@ pub fn Ring.census(self) -> Census {
 }
 
 // Makes the first free object the last scanned one, and returns it.
-pub fn Ring.acquire(edit self) -> u32? {
+pub inline fn Ring.acquire(edit self) -> u32? {
   if @free == 0 { return none }
 
   index = @first_free
   @stamps.reuse(index)
   @first_free = @nodes[index].next
   @free -= 1
+
+  // The free stretch is scattered across memory, so the next call's object is fetched now.
+  @nodes.prefetch(@first_free)
+  @stamps.prefetch(@first_free)
   index
 }
 
@@ -94,48 +98,48 @@ pub fn Ring.shade(edit self, index: u32) {
   @nodes[previous].next = index
   @nodes[@first_waiting].previous = index
   @first_waiting = index
-  @shaded[@shaded_end & (@shaded.size - 1)] = index
-  @shaded_end +%= 1
+  @shaded.add(index)
   @unvisited -= 1
   @waiting += 1
 }
 
-// Does the same as shading each object in turn, but overlaps their cache misses.
-pub fn Ring.shade_all(edit self, objects: [u32]) {
-  hint.no_inline()
+// Does the same as shading each object in turn, but overlaps their cache misses. It overwrites the
+// list of objects.
+pub fn Ring.shade_all(edit self, edit objects: [u32]) {
+  count = @stamps.visit_all(edit objects)
+  if count == 0 { return }
 
-  // The shaded objects form a chain of their own, which joins the ring at the end. Until then it
-  // hangs from the node of no_object.
-  var newest = no_object, end = @shaded_end
+  relink_all(edit @nodes, objects[..count], @first_waiting)
+  @first_waiting = objects[count - 1]
+  @shaded.add_all(objects[..count])
+  @unvisited -= u32(count)
+  @waiting += u32(count)
+}
+
+// Moves some different objects to just before another, in reverse order.
+fn relink_all(edit nodes: [Node], objects: [u32], before: u32) {
+  require objects.size > 0
+
+  hint.no_inline()  // By itself, the loop has enough registers.
+
+  var next = before
   for at, index in objects {
-    if objects.get(at + 2 * lookahead) is some(later) { @nodes.prefetch(later) }
+    if objects.get(at + 2 * lookahead) is some(later) { nodes.prefetch(later) }
     if objects.get(at + lookahead) is some(soon) {
-      @nodes.prefetch(@nodes[soon].next)
-      @nodes.prefetch(@nodes[soon].previous)
+      nodes.prefetch(nodes[soon].next)
+      nodes.prefetch(nodes[soon].previous)
     }
 
-    if not @stamps.is_unvisited(index) { continue }
-    @stamps.visit(index)
-    unlink(edit @nodes, index)
-    @nodes[index].next = newest
-    @nodes[newest].previous = index
-    newest = index
-    @shaded[end & (@shaded.size - 1)] = index
-    end +%= 1
+    unlink(edit nodes, index)
+    nodes[index] = Node { next, previous: objects.get(at + 1) else no_object }
+    next = index
   }
 
-  if newest == no_object { return }
-
-  oldest = @nodes[no_object].previous
-  previous = @nodes[@first_waiting].previous
-  @nodes[previous].next = newest
-  @nodes[newest].previous = previous
-  @nodes[oldest].next = @first_waiting
-  @nodes[@first_waiting].previous = oldest
-  @first_waiting = newest
-  @unvisited -= end -% @shaded_end
-  @waiting += end -% @shaded_end
-  @shaded_end = end
+  // The objects now form a chain of their own, whose ends are joined to the ring.
+  previous = nodes[before].previous
+  nodes[previous].next = next
+  nodes[next].previous = previous
+  nodes[before].previous = objects[0]
 }
 
 inline fn unlink(edit nodes: [Node], index: u32) {
@@ -157,11 +161,8 @@ pub fn Ring.next_to_scan(edit self) -> u32? {
 pub fn Ring.next_batch(edit self, edit batch: [u32]) {
   require 1 <= batch.size <= @waiting
 
-  if @waiting <= @shaded.size {
-    start = (@shaded_end -% @waiting) & (@shaded.size - 1)
-    split = min(batch.size, @shaded.size - start)
-    batch[..split].copy_from(@shaded[start..start + split])
-    batch[split..].copy_from(@shaded[..batch.size - split])
+  if @waiting <= @shaded.size() {
+    @shaded.read(@waiting, edit batch)
     @first_scanned = batch[batch.size - 1]
   } else {
     for edit index in batch {

@@ -96,9 +96,9 @@ test "the ring agrees with four plain lists" (steps: List<Step>) {
         lists.shade(index)
       }
       :shade_all(picks) => {
-        objects = picks.map(pick => lists.picked(pick))
-        ring.shade_all(objects)
+        var objects = picks.map(pick => lists.picked(pick))
         for index in objects { lists.shade(index) }
+        ring.shade_all(edit objects)
       }
       :scan => {
         expected = lists.waiting.pop()

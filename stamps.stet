@@ -12,16 +12,20 @@ import hint
 pub type Stamps {
   words: List<u32>,
   // These stay zero for billions of events, and until then the system gives them no memory.
-  overflow: List<Int>,
+  overflow: List<Count>,
   color_mask: u32,
-  // Colors follow a Gray code, so those of this cycle and the last differ only in `unvisited_bit`.
-  visited_color: u32,
-  unvisited_bit: u32,
+  // The low half is this cycle's color. The high half is negative, and differs between pools whose
+  // masks do, so that one's generations can't be taken for another's colors.
+  key: Int,
+  // Colors follow a Gray code, so those of this cycle and the last differ only in this bit.
+  unvisited_bit: Int,
+  // This has every other bit.
+  other_bits: Int,
   // The number of the current cycle, which is also how many have been completed.
-  pub readonly cycle: Int,
-} where cycle >= 0
-  claim @color_mask < is_full and @color_mask & (@color_mask + 1) == 0
-  claim (@visited_color | @unvisited_bit) & ~@color_mask == 0
+  pub readonly cycle: Count,
+} where overflow.size == words.size
+
+type Count = Int where it >= 0
 
 // How many stamps a cycle refreshes. With more, fewer colors would do, but a flip would be slower.
 const refresh_size = 64
@@ -31,6 +35,9 @@ const min_color_bits = 8
 
 // The count is full once it carries into this bit.
 const is_full: u32 = 1 << 31
+
+// How many objects ahead `visit_all` asks for memory.
+const lookahead = 24
 
 // Makes stamps for free objects.
 pub fn Stamps.new(count: Size) -> Stamps {
@@ -44,8 +51,9 @@ fn with_color_bits(count: Size, color_bits: Int) -> Stamps {
     words: List.filled(count, color_of(-2, color_mask)),
     overflow: List.filled(count, 0),
     color_mask,
-    visited_color: color_of(0, color_mask),
-    unvisited_bit: color_of(0, color_mask) ^ color_of(-1, color_mask),
+    key: -(color_bits << 32),
+    unvisited_bit: color_of(-1, color_mask),
+    other_bits: ~Int(color_of(-1, color_mask)),
     cycle: 0,
   }
 }
@@ -59,47 +67,71 @@ pub fn Stamps.size(self) -> Size { @words.size }
 
 pub inline fn Stamps.prefetch(self, index: u32) { @words.prefetch(index) }
 
-pub fn Stamps.is_in_use(self, index: u32) -> Bool {
-  (@words[index] ^ @visited_color) & @color_mask & ~@unvisited_bit == 0
-}
+// If a stamp's object is in use, this clears its color and leaves its count.
+inline fn Stamps.decoded(self, word: u32) -> Int { (Int(word) ^ @key) & @other_bits }
+
+pub fn Stamps.is_in_use(self, index: u32) -> Bool { @decoded(@words[index]) & @color_mask == 0 }
 
 // Whether an object that's in use has yet to be found in this cycle.
 pub inline fn Stamps.is_unvisited(self, index: u32) -> Bool {
-  (@words[index] ^ @visited_color) & @unvisited_bit != 0
+  (Int(@words[index]) ^ @key) & @unvisited_bit != 0
+}
+
+// Whether, of two objects in use, the first is visited and the second isn't. Together those take
+// one branch, which is easier to predict than either.
+pub inline fn Stamps.is_ahead_of(self, first: u32, second: u32) -> Bool {
+  ~(Int(@words[first]) ^ @key) & (Int(@words[second]) ^ @key) & @unvisited_bit != 0
 }
 
 // Recolors an unvisited object.
-pub inline fn Stamps.visit(edit self, index: u32) { @words[index] ^= @unvisited_bit }
+pub inline fn Stamps.visit(edit self, index: u32) { @words[index] ^= u32.wrap(@unvisited_bit) }
 
-// A number that's different each time that the object is handed out.
+// Visits those of some objects in use that are unvisited. It moves them to the front of the list,
+// in order and once each, and returns how many there are. No branch depends on a color.
+pub fn Stamps.visit_all(edit self, edit objects: [u32]) -> Size {
+  hint.no_inline()  // By itself, the loop has enough registers.
+
+  (color, unvisited_bit) = (u32.wrap(@key), u32.wrap(@unvisited_bit))
+  var count = 0
+  for at in 0..objects.size {
+    if objects.get(at + lookahead) is some(later) { @prefetch(later) }
+    index = objects[at]
+    change = (@words[index] ^ color) & unvisited_bit
+    @words[index] ^= change
+    objects[count] = index
+    count += Int(change != 0)
+  }
+
+  count
+}
+
+// Returns a number for an object in use, which is different each time that it's handed out. It's
+// negative until the stamp is full.
 pub inline fn Stamps.generation(self, index: u32) -> Int {
   word = @words[index]
-  if word < is_full { return word & ~@color_mask }
+  if word < is_full { return @decoded(word) }
 
   hint.cold_path()
-  Int(is_full) + @overflow[index]
+  @overflow[index]
 }
 
 // Whether there's such an object, and it's in use in that generation.
 pub inline fn Stamps.has(self, index: u32, generation: Int) -> Bool {
   word = @words.get(index) else return false
-
-  // If the object is in use, this clears its color and leaves its count.
-  count = (word ^ @visited_color) & ~@unvisited_bit
-  if Int(count) == generation and count & (@color_mask | is_full) == 0 { return true }
+  if @decoded(word) == generation { return true }
 
   hint.cold_path()
-  @is_in_use(index) and @generation(index) == generation
+  u32.wrap(@decoded(word)) == is_full and @overflow[index] == generation
 }
 
 // Makes a free object a visited one, in a new generation.
 pub inline fn Stamps.reuse(edit self, index: u32) {
   word = @words[index]
   if word < is_full {
-    @words[index] = ((word | @color_mask) + 1) | @visited_color
+    @words[index] = ((word | @color_mask) + 1) | u32.wrap(@key)
   } else {
     hint.cold_path()
-    @words[index] = is_full | @visited_color
+    @words[index] = is_full | u32.wrap(@key)
     @overflow[index] += 1
   }
 }
@@ -107,16 +139,20 @@ pub inline fn Stamps.reuse(edit self, index: u32) {
 // Makes the unvisited objects free, and the visited ones unvisited.
 pub fn Stamps.next_cycle(edit self) {
   @cycle += 1
-  color = color_of(@cycle, @color_mask)
-  @unvisited_bit = color ^ @visited_color
-  @visited_color = color
-  @refresh()
+  @unvisited_bit = color_of(@cycle, @color_mask) ^ u32.wrap(@key)
+  @other_bits = ~@unvisited_bit
+  @key ^= @unvisited_bit
+
+  // Each object gets a turn whenever half of the colors have gone by.
+  first = (@cycle & Int(@color_mask >> 1)) * refresh_size
+  if first < @words.size { @refresh(first) }
 }
 
 // Gives a few free objects the color that has just become free, which is the furthest from coming
-// round again. Each object gets a turn whenever half of the colors have gone by.
-fn Stamps.refresh(edit self) {
-  first = (@cycle & Int(@color_mask >> 1)) * refresh_size
+// round again.
+fn Stamps.refresh(edit self, first: Size) {
+  hint.no_inline()
+
   for index in first..min(first + refresh_size, @words.size) {
     if not @is_in_use(u32(index)) {
       @words[index] = (@words[index] & ~@color_mask) | color_of(@cycle - 2, @color_mask)

@@ -45,9 +45,10 @@ test "an object's generations stay apart after its stamp is full" {
   for _ in 0..20 {
     stamps.reuse(0)
     expect generations.all(generation => not stamps.has(0, generation))
-    generations.push(stamps.generation(0))
+    latest = stamps.generation(0)
+    generations.push(latest)
     for is_in_use in [true, true, false] {
-      expect stamps.has(0, stamps.generation(0)) == is_in_use
+      expect stamps.has(0, latest) == is_in_use
       stamps.next_cycle()
     }
   }
@@ -69,9 +70,17 @@ test "a free object stays free however many cycles go by" {
   }
 }
 
-test "no generation finds a free object, even one from another pool" {
-  var stamps = Stamps.new(1)
-  for _ in 0..4 {
+test "a generation from a pool with fewer or more colors never finds a free object" {
+  var other = with_color_bits(1, each(3..9)), generations = List<Int>()
+  for _ in 0..70 {
+    other.reuse(0)
+    generations.push(other.generation(0))
+    for _ in 0..2 { other.next_cycle() }
+  }
+
+  var stamps = with_color_bits(1, each(3..9))
+  for _ in 0..20 {
+    expect generations.all(generation => not stamps.has(0, generation))
     for generation in 0..1024 { expect not stamps.has(0, generation) }
     stamps.next_cycle()
   }

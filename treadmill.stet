@@ -9,7 +9,6 @@ pub module
 
 import hint
 import ./ring { Ring, no_object }
-import ./stamps { Stamps }
 
 pub type Capacity = ring.Capacity
 pub type Census = ring.Census
@@ -21,24 +20,24 @@ pub type Handle { index: u32, generation: Int } where index != no_event
 // A root or a link is a bare index, since the event that it leads to can't be reclaimed.
 const no_event = no_object
 
-type Event<T: Plain, link_count> { links: [u32; link_count], value: T }
-
 // A pool of events, each of which holds a T and has link_count links to other events.
 pub type Treadmill<T: Plain, link_count> {
   ring: Ring,
-  events: List<Event<T, link_count>>,
+  values: List<T>,
+  // These are kept apart from the values, which the collector then never brings into the cache.
+  links: List<u32>,
   roots: List<u32>,
   roots_scanned: Size = 0,
   // These are scratch space for a batch of waiting events, and for those that they lead to.
   batch: List<u32>,
-  found: List<u32>,
-} where events.size == ring.stamps.size()
+  targets: List<u32>,
+} where values.size == ring.stamps.size(), links.size == values.size * link_count
 
 // Fewer roots or events than this are scanned one at a time.
 const min_batch = 8
 
 // A batch's scratch space should stay in the processor's nearest cache.
-const max_batch = 1024
+const max_targets = 2048
 
 // What one call of `collect` did. Events are only freed by the call that completes a cycle.
 pub data Progress { steps: Size, completed_cycle: Bool, freed: Size }
@@ -60,14 +59,14 @@ Reclaimed is Shown {
 // Makes a pool of free events and empty roots. This is the only call that uses the heap. The blank
 // value fills the memory of events that haven't been used yet, and is never returned.
 pub fn Treadmill.new(capacity: Capacity, root_count: Size, blank: T) -> Treadmill<T, link_count> {
-  unused = Event { links: [no_event; link_count], value: blank }
-  batch_size = min(capacity, max_batch)
+  batch_size = min(capacity, max_targets / max(link_count, 1))
   Treadmill {
     ring: Ring.new(capacity),
-    events: List.filled_by(capacity + 2, _ => unused),
+    values: List.filled_by(capacity + 2, _ => blank),
+    links: List.filled_by((capacity + 2) * link_count, _ => no_event),
     roots: List.filled_by(root_count, _ => no_event),
     batch: List.filled(batch_size, no_event),
-    found: List.filled(batch_size * link_count, no_event),
+    targets: List.filled(batch_size * link_count, no_event),
   }
 }
 
@@ -75,53 +74,56 @@ pub fn Treadmill.new(capacity: Capacity, root_count: Size, blank: T) -> Treadmil
 //
 // The event outlives the current cycle, but link it from a root before the next `collect` to be
 // sure of keeping it.
-pub fn Treadmill.allocate(edit self, value: T) -> Handle fails PoolDry {
+pub inline fn Treadmill.allocate(edit self, value: T) -> Handle fails PoolDry {
   tested claim fails == ((old self).census().free == 0)
   tested claim if fails { identical(self, old self) }
   tested claim if succeeds { identical(@get(result), some(value)) }
 
   index = @ring.acquire() else fail PoolDry {}
-  @events[index] = Event { links: [no_event; link_count], value }
+  @values[index] = value
+  for slot in 0..link_count { @links[@place_of(index, slot)] = no_event }
+  @prefetch(@ring.first_free)
   Handle { index, generation: @ring.stamps.generation(index) }
 }
 
 // Whether a handle's event is still in the pool. Garbage is, until it's collected.
-pub fn Treadmill.has(self, handle: Handle) -> Bool {
+pub inline fn Treadmill.has(self, handle: Handle) -> Bool {
   @ring.stamps.has(handle.index, handle.generation)
 }
 
 // Returns an event's value itself, so "if edit pool.get(handle) is some(note)" changes it in place.
-pub fn Treadmill.get(self, handle: Handle) -> edit T? {
-  if @has(handle) { @events[handle.index].value } else { none }
+pub inline fn Treadmill.get(self, handle: Handle) -> edit T? {
+  if @has(handle) { @values[handle.index] } else { none }
 }
 
 // Returns the event that a root holds.
-pub fn Treadmill.root(self, slot: Size) -> Handle? {
+pub inline fn Treadmill.root(self, slot: Size) -> Handle? {
   require slot < @root_count()
 
   @handle_of(@roots[slot])
 }
 
 // Makes a root hold an event, or with none, lets go of the one that it held.
-pub fn Treadmill.set_root(edit self, slot: Size, target: Handle?) fails Reclaimed {
+pub inline fn Treadmill.set_root(edit self, slot: Size, target: Handle?) fails Reclaimed {
   require slot < @root_count()
   tested claim fails == (target is some(handle) and not (old self).has(handle))
   tested claim if succeeds { @root(slot) == target } else { identical(self, old self) }
 
   index = @index_of(target)
-  if slot < @roots_scanned { @ring.shade(index) }  // This is the barrier.
+  if @ring.stamps.is_unvisited(index) and slot < @roots_scanned { @barrier(index) }
   @roots[slot] = index
 }
 
 // Returns the event that one of an event's links leads to.
-pub fn Treadmill.link(self, source: Handle, slot: Size) -> Handle? fails Reclaimed {
+pub inline fn Treadmill.link(self, source: Handle, slot: Size) -> Handle? fails Reclaimed {
   require slot < link_count
 
-  @handle_of(@events[@index_of(source)].links[slot])
+  @handle_of(@links[@place_of(@index_of(source), slot)])
 }
 
 // Points one of an event's links at an event, or with none, clears it.
-pub fn Treadmill.set_link(edit self, source: Handle, slot: Size, target: Handle?) fails Reclaimed {
+pub inline fn Treadmill.set_link(edit self, source: Handle, slot: Size, target: Handle?)
+    fails Reclaimed {
   require slot < link_count
   tested claim fails
     == (not (old self).has(source) or (target is some(handle) and not (old self).has(handle)))
@@ -129,15 +131,15 @@ pub fn Treadmill.set_link(edit self, source: Handle, slot: Size, target: Handle?
 
   from = @index_of(source)
   to = @index_of(target)
-  if not @ring.stamps.is_unvisited(from) { @ring.shade(to) }  // This is the barrier.
-  @events[from].links[slot] = to
+  if @ring.stamps.is_ahead_of(from, to) { @barrier(to) }
+  @links[@place_of(from, slot)] = to
 }
 
 // Does at most `dose` steps of work. A step scans one root, scans one event's links, or completes
 // the cycle, and takes the same time however large the pool is. The call ends early if it completes
 // the cycle, so that a large dose isn't spent on scanning the same events again.
 pub fn Treadmill.collect(edit self, dose: Size) -> Progress {
-  tested claim identical(@events, old @events) and @roots == old @roots
+  tested claim identical(@values, old @values) and @links == old @links and @roots == old @roots
   tested claim @completed_cycles() == (old self).completed_cycles() + Int(result.completed_cycle)
   tested claim result.steps <= dose
 
@@ -145,27 +147,11 @@ pub fn Treadmill.collect(edit self, dose: Size) -> Progress {
   tested claim result.completed_cycle or @scanned_so_far() == (old self).scanned_so_far() + dose
 
   var left = dose
-  while left > 0 and @roots_scanned < @roots.size {
-    count = min(left, @roots.size - @roots_scanned)
-    if count >= min_batch {
-      @ring.shade_all(@roots[@roots_scanned..@roots_scanned + count])
-      @roots_scanned += count
-      left -= count
-    } else {
-      @ring.shade(@roots[@roots_scanned])
-      @roots_scanned += 1
-      left -= 1
-    }
-  }
-
   while left > 0 {
-    count = min(min(left, @ring.waiting), @batch.size)
-    if count >= min_batch {
-      @scan_batch(count)
-      left -= count
-    } else if @ring.next_to_scan() is some(index) {
-      for target in @events[index].links { @ring.shade(target) }
-      left -= 1
+    if @roots_scanned < @roots.size {
+      left -= @scan_roots(min(left, @roots.size - @roots_scanned))
+    } else if @ring.waiting > 0 {
+      left -= @scan_events(min(left, @ring.waiting))
     } else {
       @roots_scanned = 0
       return Progress { steps: dose - left + 1, completed_cycle: true, freed: @ring.flip() }
@@ -175,32 +161,56 @@ pub fn Treadmill.collect(edit self, dose: Size) -> Progress {
   Progress { steps: dose, completed_cycle: false, freed: 0 }
 }
 
+// Scans from one to `most` roots, and returns how many.
+inline fn Treadmill.scan_roots(edit self, most: Size) -> Size {
+  if most < min_batch or @targets.size < min_batch {
+    @ring.shade(@roots[@roots_scanned])
+    @roots_scanned += 1
+    return 1
+  }
+
+  count = min(most, @targets.size)
+  @scan_root_batch(count)
+  count
+}
+
+fn Treadmill.scan_root_batch(edit self, count: Size) {
+  hint.no_inline()
+
+  @targets[..count].copy_from(@roots[@roots_scanned..@roots_scanned + count])
+  @ring.shade_all(edit @targets[..count])
+  @roots_scanned += count
+}
+
+// Scans from one to `most` waiting events, and returns how many.
+inline fn Treadmill.scan_events(edit self, most: Size) -> Size {
+  if most < min_batch or @batch.size < min_batch {
+    index = @ring.next_to_scan() else panic("no event is waiting")
+    for slot in 0..link_count { @ring.shade(@links[@place_of(index, slot)]) }
+    return 1
+  }
+
+  count = min(most, @batch.size)
+  @scan_event_batch(count)
+  count
+}
+
 // Does the same as scanning that many events one at a time. But nothing here branches on a color or
 // waits for the read before it, so many cache misses overlap.
-fn Treadmill.scan_batch(edit self, count: Size) {
+fn Treadmill.scan_event_batch(edit self, count: Size) {
   hint.no_inline()
 
   @ring.next_batch(edit @batch[..count])
-  kept = find_unvisited(@batch[..count], @events, @ring.stamps, edit @found)
-  @ring.shade_all(@found[..kept])
+  gather_links<link_count>(@batch[..count], @links, edit @targets[..count * link_count])
+  @ring.shade_all(edit @targets[..count * link_count])
 }
 
-fn find_unvisited<T: Plain, n>(
-  batch: [u32],
-  events: [Event<T, n>],
-  stamps: Stamps,
-  edit found: [u32],
-) -> Size {
-  var kept = 0
-  for at, index in batch {
-    if batch.get(at + 32) is some(later) { events.prefetch(later) }
-    for target in events[index].links {
-      found[kept] = target
-      kept += Int(stamps.is_unvisited(target))
-    }
-  }
+fn gather_links<n>(batch: [u32], links: [u32], edit targets: [u32]) {
+  require targets.size == batch.size * n
 
-  kept
+  for at, index in batch {
+    targets[at * n..at * n + n].copy_from(links[Int(index) * n..Int(index) * n + n])
+  }
 }
 
 pub fn Treadmill.root_count(self) -> Size { @roots.size }
@@ -212,13 +222,30 @@ pub fn Treadmill.completed_cycles(self) -> Int { @ring.stamps.cycle }
 
 spec fn Treadmill.scanned_so_far(self) -> Int { @roots_scanned + @census().scanned }
 
-fn Treadmill.index_of(self, target: Handle?) -> u32 fails Reclaimed {
+// Shades an unvisited event that's being stored where the collector has already looked. That's
+// rare, so the code is kept out of the host's loops.
+fn Treadmill.barrier(edit self, index: u32) {
+  hint.no_inline()
+
+  @ring.shade(index)
+}
+
+// Where one of an event's links is in `links`.
+inline fn Treadmill.place_of(self, index: u32, slot: Size) -> Int { Int(index) * link_count + slot }
+
+inline fn Treadmill.prefetch(self, index: u32) {
+  @links.prefetch(@place_of(index, 0))
+  @values.prefetch(index)
+}
+
+inline fn Treadmill.index_of(self, target: Handle?) -> u32 fails Reclaimed {
   handle = target else return no_event
   if not @has(handle) { fail Reclaimed { handle } }
   handle.index
 }
 
-fn Treadmill.handle_of(self, index: u32) -> Handle? {
+inline fn Treadmill.handle_of(self, index: u32) -> Handle? {
+  @prefetch(index)  // The host is likely to read it next.
   if index == no_event {
     none
   } else {

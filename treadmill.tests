@@ -199,16 +199,16 @@ fn explore<n>(start: Treadmill<Int, n>) -> Size {
 // Two more cycles leave exactly the reachable events, as they were.
 fn expect_only_garbage_is_collected<n>(pool: Treadmill<Int, n>) {
   var reachable = Set.of(pool.roots)
-  for _ in pool.events {
+  for _ in pool.values {
     for index in reachable.keys() {
-      if index != no_event { reachable.extend(pool.events[index].links) }
+      if index != no_event { reachable.extend(links_of(pool, index)) }
     }
   }
 
   var later = copy pool
   while later.completed_cycles() < pool.completed_cycles() + 2 { _ = later.collect(1) }
-  expect later.events == pool.events and later.roots == pool.roots
-  for index in 1..u32(pool.events.size) {
+  expect later.values == pool.values and later.links == pool.links and later.roots == pool.roots
+  for index in 1..u32(pool.values.size) {
     expect later.ring.stamps.is_in_use(index) == reachable.has(index)
   }
 }
@@ -246,12 +246,16 @@ fn changed<P: Copy, E>(pool: P, change: fn(edit P) fails E) -> P fails E {
 // be.
 fn shape<n>(pool: Treadmill<Int, n>) -> List<Int> {
   order = in_use(pool)
-  references = pool.roots + order.flat_map(index => copy pool.events[index].links[..])
+  references = pool.roots + order.flat_map(index => links_of(pool, index))
   expect references.all(index => index == no_event or order.has(index))
 
   census = pool.census()
   counts: List<Int> = [census.unvisited, census.waiting, census.scanned, pool.roots_scanned]
   counts + references.map(index => Int(order.find(index) else order.size))
+}
+
+fn links_of<n>(pool: Treadmill<Int, n>, index: u32) -> List<u32> {
+  List.filled_by(n, slot => pool.links[pool.place_of(index, slot)])
 }
 
 fn in_use<n>(pool: Treadmill<Int, n>) -> List<u32> {
