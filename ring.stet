@@ -32,7 +32,7 @@ type Node { next: u32, previous: u32 }
 pub type Ring {
   nodes: List<Node>,
   pub readonly stamps: Stamps,
-  pub readonly first_free: u32 = 1,
+  first_free: u32 = 1,
   first_waiting: u32 = 1,
   first_scanned: u32 = 1,
   // These are the stretches' lengths. The scanned stretch has the rest.

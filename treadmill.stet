@@ -82,7 +82,6 @@ pub inline fn Treadmill.allocate(edit self, value: T) -> Handle fails PoolDry {
   index = @ring.acquire() else fail PoolDry {}
   @values[index] = value
   for slot in 0..link_count { @links[@place_of(index, slot)] = no_event }
-  @prefetch(@ring.first_free)
   Handle { index, generation: @ring.stamps.generation(index) }
 }
 
@@ -110,7 +109,11 @@ pub inline fn Treadmill.set_root(edit self, slot: Size, target: Handle?) fails R
   tested claim if succeeds { @root(slot) == target } else { identical(self, old self) }
 
   index = @index_of(target)
-  if @ring.stamps.is_unvisited(index) and slot < @roots_scanned { @barrier(index) }
+  if @ring.stamps.is_unvisited(index) and slot < @roots_scanned {
+    hint.cold_path()
+    @barrier(index)
+  }
+
   @roots[slot] = index
 }
 
@@ -131,7 +134,11 @@ pub inline fn Treadmill.set_link(edit self, source: Handle, slot: Size, target: 
 
   from = @index_of(source)
   to = @index_of(target)
-  if @ring.stamps.is_ahead_of(from, to) { @barrier(to) }
+  if @ring.stamps.is_ahead_of(from, to) {
+    hint.cold_path()
+    @barrier(to)
+  }
+
   @links[@place_of(from, slot)] = to
 }
 
@@ -233,11 +240,6 @@ fn Treadmill.barrier(edit self, index: u32) {
 // Where one of an event's links is in `links`.
 inline fn Treadmill.place_of(self, index: u32, slot: Size) -> Int { Int(index) * link_count + slot }
 
-inline fn Treadmill.prefetch(self, index: u32) {
-  @links.prefetch(@place_of(index, 0))
-  @values.prefetch(index)
-}
-
 inline fn Treadmill.index_of(self, target: Handle?) -> u32 fails Reclaimed {
   handle = target else return no_event
   if not @has(handle) { fail Reclaimed { handle } }
@@ -245,7 +247,6 @@ inline fn Treadmill.index_of(self, target: Handle?) -> u32 fails Reclaimed {
 }
 
 inline fn Treadmill.handle_of(self, index: u32) -> Handle? {
-  @prefetch(index)  // The host is likely to read it next.
   if index == no_event {
     none
   } else {
