@@ -89,6 +89,8 @@ pub inline fn Ring.acquire(edit self) -> u32? {
 // Objects are scanned from the other end, so the search is breadth first. That's faster than depth
 // first, where each step has to wait for the memory that the one before it asked for.
 pub fn Ring.shade(edit self, index: u32) {
+  claim @stamps.has_same_objects(old @stamps) and @stamps.has_same_counts(old @stamps)
+
   if not @stamps.is_unvisited(index) { return }
 
   @stamps.visit(index)
@@ -106,6 +108,9 @@ pub fn Ring.shade(edit self, index: u32) {
 // Does the same as shading each object in turn, but overlaps their cache misses. It overwrites the
 // list of objects.
 pub fn Ring.shade_all(edit self, edit objects: [u32]) {
+  claim @census().scanned == (old self).census().scanned
+  claim @stamps.has_same_counts(old @stamps)
+
   count = @stamps.visit_all(edit objects)
   if count == 0 { return }
 
@@ -160,6 +165,7 @@ pub fn Ring.next_to_scan(edit self) -> u32? {
 // Fills a batch with the objects that next_to_scan would return.
 pub fn Ring.next_batch(edit self, edit batch: [u32]) {
   require 1 <= batch.size <= @waiting
+  claim @census().scanned == (old self).census().scanned + batch.size
 
   if @waiting <= @shaded.size() {
     @shaded.read(@waiting, edit batch)
@@ -178,6 +184,8 @@ pub fn Ring.next_batch(edit self, edit batch: [u32]) {
 // stretch becomes the unvisited one. Returns how many objects that freed.
 pub fn Ring.flip(edit self) -> Size {
   require @waiting == 0
+  claim @stamps.cycle == old @stamps.cycle + 1
+  claim @stamps.has_same_counts(old @stamps)
 
   freed = @unvisited
   @unvisited = u32(@census().scanned)

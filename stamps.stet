@@ -24,6 +24,9 @@ pub type Stamps {
   // The number of the current cycle, which is also how many have been completed.
   pub readonly cycle: Count,
 } where overflow.size == words.size
+  claim @color_mask < is_full and @color_mask & (@color_mask + 1) == 0
+  claim @key < 0 and u32.wrap(@key) <= @color_mask
+  claim 0 <= @unvisited_bit <= @color_mask and @other_bits == ~@unvisited_bit
 
 type Count = Int where it >= 0
 
@@ -46,6 +49,8 @@ pub fn Stamps.new(count: Size) -> Stamps {
 }
 
 fn with_color_bits(count: Size, color_bits: Int) -> Stamps {
+  require 3 <= color_bits <= 30
+
   color_mask = u32((1 << color_bits) - 1)
   Stamps {
     words: List.filled(count, color_of(-2, color_mask)),
@@ -57,6 +62,9 @@ fn with_color_bits(count: Size, color_bits: Int) -> Stamps {
     cycle: 0,
   }
 }
+
+// Whether a number could be a generation, in this pool or another.
+pub spec fn is_generation(number: Int) -> Bool { number >= 0 or u32.wrap(number) < is_full }
 
 fn color_of(cycle: Int, color_mask: u32) -> u32 {
   low_bits = u32.wrap(cycle) & color_mask
@@ -84,16 +92,44 @@ pub inline fn Stamps.is_ahead_of(self, first: u32, second: u32) -> Bool {
 }
 
 // Recolors an unvisited object.
-pub inline fn Stamps.visit(edit self, index: u32) { @words[index] ^= u32.wrap(@unvisited_bit) }
+pub inline fn Stamps.visit(edit self, index: u32) {
+  claim @has_same_objects(old self) and @has_same_counts(old self)
+
+  @words[index] ^= u32.wrap(@unvisited_bit)
+}
+
+// Whether the same objects are in use, in the same generations.
+pub spec fn Stamps.has_same_objects(self, other: Stamps) -> Bool {
+  @words.size == other.words.size
+    and @overflow == other.overflow
+    and every index in 0..@words.size {
+      @decoded(@words[index]) == other.decoded(other.words[index])
+        and (@words[index] < is_full) == (other.words[index] < is_full)
+    }
+}
+
+// Whether each object has been handed out as many times, whatever its color.
+pub spec fn Stamps.has_same_counts(self, other: Stamps) -> Bool {
+  @words.size == other.words.size
+    and @color_mask == other.color_mask
+    and @overflow == other.overflow
+    and every index in 0..@words.size {
+      @words[index] & ~@color_mask == other.words[index] & ~@color_mask
+    }
+}
 
 // Visits those of some objects in use that are unvisited. It moves them to the front of the list,
 // in order and once each, and returns how many there are. No branch depends on a color.
 pub fn Stamps.visit_all(edit self, edit objects: [u32]) -> Size {
+  claim @has_same_counts(old self)
+
   hint.no_inline()  // By itself, the loop has enough registers.
 
   (color, unvisited_bit) = (u32.wrap(@key), u32.wrap(@unvisited_bit))
   var count = 0
   for at in 0..objects.size {
+    invariant @has_same_counts(old self)
+
     if objects.get(at + lookahead) is some(later) { @prefetch(later) }
     index = objects[at]
     change = (@words[index] ^ color) & unvisited_bit
@@ -108,6 +144,8 @@ pub fn Stamps.visit_all(edit self, edit objects: [u32]) -> Size {
 // Returns a number for an object in use, which is different each time that it's handed out. It's
 // negative until the stamp is full.
 pub inline fn Stamps.generation(self, index: u32) -> Int {
+  claim is_generation(result)
+
   word = @words[index]
   if word < is_full { return @decoded(word) }
 
@@ -117,6 +155,8 @@ pub inline fn Stamps.generation(self, index: u32) -> Int {
 
 // Whether there's such an object, and it's in use in that generation.
 pub inline fn Stamps.has(self, index: u32, generation: Int) -> Bool {
+  claim if result and is_generation(generation) { @generation(index) == generation }
+
   word = @words.get(index) else return false
   if @decoded(word) == generation { return true }
 
@@ -138,6 +178,9 @@ pub inline fn Stamps.reuse(edit self, index: u32) {
 
 // Makes the unvisited objects free, and the visited ones unvisited.
 pub fn Stamps.next_cycle(edit self) {
+  claim @cycle == old @cycle + 1
+  claim @has_same_counts(old self)
+
   @cycle += 1
   @unvisited_bit = color_of(@cycle, @color_mask) ^ u32.wrap(@key)
   @other_bits = ~@unvisited_bit
@@ -151,9 +194,13 @@ pub fn Stamps.next_cycle(edit self) {
 // Gives a few free objects the color that has just become free, which is the furthest from coming
 // round again.
 fn Stamps.refresh(edit self, first: Size) {
+  claim @has_same_counts(old self)
+
   hint.no_inline()
 
   for index in first..min(first + refresh_size, @words.size) {
+    invariant @has_same_counts(old self)
+
     if not @is_in_use(u32(index)) {
       @words[index] = (@words[index] & ~@color_mask) | color_of(@cycle - 2, @color_mask)
     }

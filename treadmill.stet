@@ -9,6 +9,7 @@ pub module
 
 import hint
 import ./ring { Ring, no_object }
+import ./stamps { is_generation }
 
 pub type Capacity = ring.Capacity
 pub type Census = ring.Census
@@ -16,6 +17,7 @@ pub type Census = ring.Census
 // Refers to an event, but doesn't keep it alive. Once the event is reclaimed, its handle never
 // finds anything again. Nothing ties a handle to one pool, so use it only with its own.
 pub type Handle { index: u32, generation: Int } where index != no_event
+  claim is_generation(@generation)
 
 // A root or a link is a bare index, since the event that it leads to can't be reclaimed.
 const no_event = no_object
@@ -60,13 +62,16 @@ Reclaimed is Shown {
 // value fills the memory of events that haven't been used yet, and is never returned.
 pub fn Treadmill.new(capacity: Capacity, root_count: Size, blank: T) -> Treadmill<T, link_count> {
   batch_size = min(capacity, max_targets / max(link_count, 1))
+
+  // `List.filled` can leave zeros unwritten, and their first use would then be a page fault on the
+  // audio thread.
   Treadmill {
     ring: Ring.new(capacity),
     values: List.filled_by(capacity + 2, _ => blank),
     links: List.filled_by((capacity + 2) * link_count, _ => no_event),
     roots: List.filled_by(root_count, _ => no_event),
-    batch: List.filled(batch_size, no_event),
-    targets: List.filled(batch_size * link_count, no_event),
+    batch: List.filled_by(batch_size, _ => no_event),
+    targets: List.filled_by(batch_size * link_count, _ => no_event),
   }
 }
 
@@ -75,9 +80,9 @@ pub fn Treadmill.new(capacity: Capacity, root_count: Size, blank: T) -> Treadmil
 // The event outlives the current cycle, but link it from a root before the next `collect` to be
 // sure of keeping it.
 pub inline fn Treadmill.allocate(edit self, value: T) -> Handle fails PoolDry {
-  tested claim fails == ((old self).census().free == 0)
-  tested claim if fails { identical(self, old self) }
-  tested claim if succeeds { identical(@get(result), some(value)) }
+  claim fails == ((old self).census().free == 0)
+  claim if fails { identical(self, old self) }
+  claim if succeeds { identical(@get(result), some(value)) }
 
   index = @ring.acquire() else fail PoolDry {}
   @values[index] = value
@@ -105,8 +110,8 @@ pub inline fn Treadmill.root(self, slot: Size) -> Handle? {
 // Makes a root hold an event, or with none, lets go of the one that it held.
 pub inline fn Treadmill.set_root(edit self, slot: Size, target: Handle?) fails Reclaimed {
   require slot < @root_count()
-  tested claim fails == (target is some(handle) and not (old self).has(handle))
-  tested claim if succeeds { @root(slot) == target } else { identical(self, old self) }
+  claim fails == (target is some(handle) and not (old self).has(handle))
+  claim if succeeds { @root(slot) == target } else { identical(self, old self) }
 
   index = @index_of(target)
   if @ring.stamps.is_unvisited(index) and slot < @roots_scanned {
@@ -128,9 +133,9 @@ pub inline fn Treadmill.link(self, source: Handle, slot: Size) -> Handle? fails 
 pub inline fn Treadmill.set_link(edit self, source: Handle, slot: Size, target: Handle?)
     fails Reclaimed {
   require slot < link_count
-  tested claim fails
+  claim fails
     == (not (old self).has(source) or (target is some(handle) and not (old self).has(handle)))
-  tested claim if succeeds { @link(source, slot) == target } else { identical(self, old self) }
+  claim if succeeds { @link(source, slot) == target } else { identical(self, old self) }
 
   from = @index_of(source)
   to = @index_of(target)
@@ -146,15 +151,20 @@ pub inline fn Treadmill.set_link(edit self, source: Handle, slot: Size, target: 
 // the cycle, and takes the same time however large the pool is. The call ends early if it completes
 // the cycle, so that a large dose isn't spent on scanning the same events again.
 pub fn Treadmill.collect(edit self, dose: Size) -> Progress {
-  tested claim identical(@values, old @values) and @links == old @links and @roots == old @roots
-  tested claim @completed_cycles() == (old self).completed_cycles() + Int(result.completed_cycle)
-  tested claim result.steps <= dose
+  claim identical(@values, old @values) and @links == old @links and @roots == old @roots
+  claim @completed_cycles() == (old self).completed_cycles() + Int(result.completed_cycle)
+  claim @ring.stamps.has_same_counts(old @ring.stamps)
+  claim result.steps <= dose
 
   // Until the cycle ends, each step of the dose scans exactly one root or event.
-  tested claim result.completed_cycle or @scanned_so_far() == (old self).scanned_so_far() + dose
+  claim result.completed_cycle or @scanned_so_far() == (old self).scanned_so_far() + dose
 
   var left = dose
   while left > 0 {
+    invariant @scanned_so_far() == (old self).scanned_so_far() + dose - left
+    invariant @completed_cycles() == (old self).completed_cycles()
+    invariant @ring.stamps.has_same_counts(old @ring.stamps)
+
     if @roots_scanned < @roots.size {
       left -= @scan_roots(min(left, @roots.size - @roots_scanned))
     } else if @ring.waiting > 0 {
@@ -182,6 +192,9 @@ inline fn Treadmill.scan_roots(edit self, most: Size) -> Size {
 }
 
 fn Treadmill.scan_root_batch(edit self, count: Size) {
+  claim @scanned_so_far() == (old self).scanned_so_far() + count
+  claim @ring.stamps.has_same_counts(old @ring.stamps)
+
   hint.no_inline()
 
   @targets[..count].copy_from(@roots[@roots_scanned..@roots_scanned + count])
@@ -205,6 +218,9 @@ inline fn Treadmill.scan_events(edit self, most: Size) -> Size {
 // Does the same as scanning that many events one at a time. But nothing here branches on a color or
 // waits for the read before it, so many cache misses overlap.
 fn Treadmill.scan_event_batch(edit self, count: Size) {
+  claim @scanned_so_far() == (old self).scanned_so_far() + count
+  claim @ring.stamps.has_same_counts(old @ring.stamps)
+
   hint.no_inline()
 
   @ring.next_batch(edit @batch[..count])
@@ -232,6 +248,8 @@ spec fn Treadmill.scanned_so_far(self) -> Int { @roots_scanned + @census().scann
 // Shades an unvisited event that's being stored where the collector has already looked. That's
 // rare, so the code is kept out of the host's loops.
 fn Treadmill.barrier(edit self, index: u32) {
+  claim @ring.stamps.has_same_objects(old @ring.stamps)
+
   hint.no_inline()
 
   @ring.shade(index)
