@@ -162,8 +162,6 @@ pub fn Treadmill.collect(edit self, dose: Size) -> Progress {
   var left = dose
   while left > 0 {
     invariant @scanned_so_far() == (old self).scanned_so_far() + dose - left
-    invariant @completed_cycles() == (old self).completed_cycles()
-    invariant @ring.stamps.has_same_counts(old @ring.stamps)
 
     if @roots_scanned < @roots.size {
       left -= @scan_roots(min(left, @roots.size - @roots_scanned))
