@@ -1,3 +1,7 @@
+import ./stamps { nearly_fill }
+
+pub fn nearly_fill_stamps(edit ring: Ring) { nearly_fill(edit ring.stamps) }
+
 // The objects of each stretch, in the ring's order. The free ones include the spare.
 pub data Stretches { free: List<u32>, unvisited: List<u32>, waiting: List<u32>, scanned: List<u32> }
 

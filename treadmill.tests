@@ -1,4 +1,4 @@
-import ./ring { checked_stretches }
+import ./ring { checked_stretches, nearly_fill_stamps }
 
 type Pool = Treadmill<Int, 2>
 
@@ -151,6 +151,26 @@ test "a reclaimed event's handle finds nothing, even once its memory is reused" 
     expect pool.set_root(0, gone) fails Reclaimed { handle: gone }
     expect pool == before
   }
+}
+
+test "handles work as before once their objects have been reused millions of times" {
+  var pool = Pool.new(20, 1, 0), gone = List<Handle>()
+  nearly_fill_stamps(edit pool.ring)
+  for _ in 0..5 {
+    phrase = add_phrase(edit pool, 20)
+    for _ in 0..2 { expect finish_cycle(edit pool) == 0 }
+    expect pool.root(0) == phrase[0] and gone.all(event => not pool.has(event))
+    for pitch, event in phrase {
+      expect pool.get(event) == pitch and pool.link(event, 0) == phrase.get(pitch + 1)
+    }
+
+    pool.set_root(0, none)
+    expect finish_cycle(edit pool) == 20
+    gone.extend(phrase)
+    expect gone.all(event => not pool.has(event))
+  }
+
+  expect gone[0].generation < 0 and gone[gone.size - 1].generation > 0
 }
 
 test "a dry pool recovers once the host lets go, and new events don't inherit old links" {
