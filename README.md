@@ -51,22 +51,28 @@ Suppose that at most `reachable` events are reachable at any `collect`, that you
     blocks_per_cycle = (root_count + reachable + 1) / dose, rounded up
     capacity         = reachable + 2 * per_block * blocks_per_cycle
 
-An event takes 24 bytes, plus 4 for each link, plus its value and any padding.
+An event takes 12 bytes, plus 4 for each link, plus its value. The collector's buffers add up to one byte for each event, and up to 16 KB.
 
 ## Speed
-bench/main.stet passes 50 million events through a pool of 100,000, while 64,000 stay reachable and are edited at random. On a shared Xeon virtual machine that takes about 12 seconds and 8 MB, including the host's edits. A dose of 1,024 steps typically takes 35 µs, and one in a thousand takes over 100 µs.
+bench/live_coding.stet passes 50 million notes through a pool of 100,000, while 60,000 stay reachable in loops and queues that are edited at random. On a shared Xeon virtual machine that takes 4 to 5 seconds and 3 MB, and over half of that time is the host's edits. A dose of 1,024 steps typically takes 10 µs, and one in a thousand takes over 25 to 110 µs, depending on what else the machine is doing. bench/main.stet is a similar load with larger values, and bench/unusual.stet has tiny pools, a long chain and a dense graph.
+
+The collector scans in batches, so that its cache misses overlap. It's fastest with a dose of hundreds of steps and many voices. With a small dose, or a single chain, it scans one event at a time.
+
+Each object counts how often it's been reused, so that a stale handle finds nothing. That count outgrows its 32-bit stamp after tens of billions of events in a large pool, which is 12 days of sound at 48,000 events a second in the benchmark's, or after 8 million reuses of an object in a small one. Every answer stays the same, but the pool then touches another 8 bytes for each event, which were reserved when it was made, and the benchmark takes about a third longer.
 
 ## What's proved
-These are proved for the calls that return, on a pool of Ints with two links. The first four are also proved for the benchmark's pool.
+These are proved for the calls that return, on a pool of Ints with two links. The first four are also proved for the benchmarks' pools.
 - Allocation fails exactly when the census shows no free events, and then changes nothing. Otherwise its handle finds the value that it was given.
 - `set_root` and `set_link` fail exactly when given a handle that `has` rejects, and then change nothing.
-- `collect` never changes an event's value, a link or a root. Which events it frees is only tested.
+- `collect` never changes an event's value, a link, a root, or the count of reuses that an event's handle is made from. Which events it frees is only tested.
 - A `collect` that doesn't complete a cycle advances the count of scanned roots and events by exactly its dose, and none reports more steps than its dose.
 - Once a pool is made, no call allocates or frees heap memory, or loops forever.
 
 ## What's only tested
 - Nothing reachable is reclaimed, garbage is free within two completed cycles unless you store it again, and a stale handle finds nothing. These are compared with a plain graph after each of many generated actions. The first is also checked in every state that two tiny pools can reach (three events with one link, and two with two), as is that two undisturbed cycles free all the garbage.
 - Every object is on the ring exactly once, in the stretch that the census says. The ring is compared with four plain lists, and walked in each of those states.
-- The rule for choosing a size, on generated queues and in the benchmark.
+- Scanning in batches gives the same answers as scanning one event at a time. Each `collect` and census is compared with a plain collector's, on generated graphs and a live-coding session, and test/live_coding.sh pins the answers at full size.
+- A stale handle still finds nothing after the stamps' colors have repeated or their counts have filled up. The stamps are compared with plain numbers.
+- The rule for choosing a size, on generated queues and in the benchmarks.
 
 Indexes and counts are checked at run time, so a bug in the ring would panic and not read outside the pool.
