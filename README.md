@@ -51,10 +51,10 @@ Suppose that at most `reachable` events are reachable at any `collect`, that you
     blocks_per_cycle = (root_count + reachable + 1) / dose, rounded up
     capacity         = reachable + 2 * per_block * blocks_per_cycle
 
-An event takes 12 bytes, plus 4 for each link, plus its value. The collector's buffers add up to one byte for each event, and up to 16 KB.
+An event takes 12 bytes, plus 4 for each link, plus its value. The collector's buffers add up to one byte for each event, and up to 16 KB more.
 
 ## Speed
-bench/live_coding.stet passes 50 million notes through a pool of 100,000, while 60,000 stay reachable in loops and queues that are edited at random. On a shared Xeon virtual machine that takes 4 to 5 seconds and 3 MB, and over half of that time is the host's edits. A dose of 1,024 steps typically takes 10 µs, and one in a thousand takes over 25 to 110 µs, depending on what else the machine is doing. bench/main.stet is a similar load with larger values, and bench/unusual.stet has tiny pools, a long chain and a dense graph.
+bench/live_coding.stet passes 50 million notes through a pool of 100,000, while 60,000 stay reachable in loops and queues that are edited at random. On a shared Xeon virtual machine that takes about 4 seconds and 3 MB, and over half of that time is the host's edits. A dose of 1,024 steps typically takes 9 µs, and one in a thousand takes over 25 µs. When the machine is busy it takes twice as long, and those slowest doses take over 100 µs. bench/main.stet is a similar load with larger values, and bench/unusual.stet has tiny pools, a long chain and a dense graph.
 
 The collector scans in batches, so that its cache misses overlap. It's fastest with a dose of hundreds of steps and many voices. With a small dose, or a single chain, it scans one event at a time.
 

@@ -14,7 +14,6 @@
 // why no index ever rests on an unvisited object, and why `shade` can unlink one without
 // looking at the boundaries.
 
-import hint
 import ./recent { Recent }
 import ./stamps { Stamps }
 
@@ -124,8 +123,6 @@ pub fn Ring.shade_all(edit self, edit objects: [u32]) {
 // Moves some different objects to just before another, in reverse order.
 fn relink_all(edit nodes: [Node], objects: [u32], before: u32) {
   require objects.size > 0
-
-  hint.no_inline()  // By itself, the loop has enough registers.
 
   var next = before
   for at, index in objects {

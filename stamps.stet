@@ -7,8 +7,6 @@
 // Both parts run out, and neither is allowed to give a wrong answer when it does. `refresh` keeps a
 // free object's color from coming round again, and a full count carries on in `overflow`.
 
-import hint
-
 pub type Stamps {
   words: List<u32>,
   // These stay zero for billions of events, and until then the system gives them no memory.
@@ -123,8 +121,6 @@ pub spec fn Stamps.has_same_counts(self, other: Stamps) -> Bool {
 pub fn Stamps.visit_all(edit self, edit objects: [u32]) -> Size {
   claim @has_same_counts(old self)
 
-  hint.no_inline()  // By itself, the loop has enough registers.
-
   (color, unvisited_bit) = (u32.wrap(@key), u32.wrap(@unvisited_bit))
   var count = 0
   for at in 0..objects.size {
@@ -149,7 +145,6 @@ pub inline fn Stamps.generation(self, index: u32) -> Int {
   word = @words[index]
   if word < is_full { return @decoded(word) }
 
-  hint.cold_path()
   @overflow[index]
 }
 
@@ -160,7 +155,6 @@ pub inline fn Stamps.has(self, index: u32, generation: Int) -> Bool {
   word = @words.get(index) else return false
   if @decoded(word) == generation { return true }
 
-  hint.cold_path()
   u32.wrap(@decoded(word)) == is_full and @overflow[index] == generation
 }
 
@@ -170,7 +164,6 @@ pub inline fn Stamps.reuse(edit self, index: u32) {
   if word < is_full {
     @words[index] = ((word | @color_mask) + 1) | u32.wrap(@key)
   } else {
-    hint.cold_path()
     @words[index] = is_full | u32.wrap(@key)
     @overflow[index] += 1
   }
@@ -195,8 +188,6 @@ pub fn Stamps.next_cycle(edit self) {
 // round again.
 fn Stamps.refresh(edit self, first: Size) {
   claim @has_same_counts(old self)
-
-  hint.no_inline()
 
   for index in first..min(first + refresh_size, @words.size) {
     invariant @has_same_counts(old self)

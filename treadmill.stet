@@ -7,7 +7,6 @@
 
 pub module
 
-import hint
 import ./ring { Ring, no_object }
 import ./stamps { is_generation }
 
@@ -114,10 +113,7 @@ pub inline fn Treadmill.set_root(edit self, slot: Size, target: Handle?) fails R
   claim if succeeds { @root(slot) == target } else { identical(self, old self) }
 
   index = @index_of(target)
-  if @ring.stamps.is_unvisited(index) and slot < @roots_scanned {
-    hint.cold_path()
-    @barrier(index)
-  }
+  if @ring.stamps.is_unvisited(index) and slot < @roots_scanned { @barrier(index) }
 
   @roots[slot] = index
 }
@@ -139,10 +135,7 @@ pub inline fn Treadmill.set_link(edit self, source: Handle, slot: Size, target: 
 
   from = @index_of(source)
   to = @index_of(target)
-  if @ring.stamps.is_ahead_of(from, to) {
-    hint.cold_path()
-    @barrier(to)
-  }
+  if @ring.stamps.is_ahead_of(from, to) { @barrier(to) }
 
   @links[@place_of(from, slot)] = to
 }
@@ -193,8 +186,6 @@ fn Treadmill.scan_root_batch(edit self, count: Size) {
   claim @scanned_so_far() == (old self).scanned_so_far() + count
   claim @ring.stamps.has_same_counts(old @ring.stamps)
 
-  hint.no_inline()
-
   @targets[..count].copy_from(@roots[@roots_scanned..@roots_scanned + count])
   @ring.shade_all(edit @targets[..count])
   @roots_scanned += count
@@ -219,8 +210,6 @@ fn Treadmill.scan_event_batch(edit self, count: Size) {
   claim @scanned_so_far() == (old self).scanned_so_far() + count
   claim @ring.stamps.has_same_counts(old @ring.stamps)
 
-  hint.no_inline()
-
   @ring.next_batch(edit @batch[..count])
   gather_links<link_count>(@batch[..count], @links, edit @targets[..count * link_count])
   @ring.shade_all(edit @targets[..count * link_count])
@@ -244,11 +233,9 @@ pub fn Treadmill.completed_cycles(self) -> Int { @ring.stamps.cycle }
 spec fn Treadmill.scanned_so_far(self) -> Int { @roots_scanned + @census().scanned }
 
 // Shades an unvisited event that's being stored where the collector has already looked. That's
-// rare, so the code is kept out of the host's loops.
-fn Treadmill.barrier(edit self, index: u32) {
+// rare, and a `simd` function is never inlined, which keeps this code out of the host's loops.
+simd fn Treadmill.barrier(edit self, index: u32) {
   claim @ring.stamps.has_same_objects(old @ring.stamps)
-
-  hint.no_inline()
 
   @ring.shade(index)
 }
