@@ -18,6 +18,9 @@ pub type Census = ring.Census
 pub type Handle { index: u32, generation: Int } where index != no_event
   claim is_generation(@generation)
 
+// Without this, another package couldn't tell whether a link leads to a given event.
+Handle is Equal
+
 // A root or a link is a bare index, since the event that it leads to can't be reclaimed.
 const no_event = no_object
 
