@@ -88,7 +88,7 @@ pub inline fn Ring.acquire(edit self) -> u32? {
 // Objects are scanned from the other end, so the search is breadth first. That's faster than depth
 // first, where each step has to wait for the memory that the one before it asked for.
 pub fn Ring.shade(edit self, index: u32) {
-  claim @stamps.has_same_objects(old @stamps) and @stamps.has_same_counts(old @stamps)
+  claim @stamps.generations == old @stamps.generations
 
   if not @stamps.is_unvisited(index) { return }
 
@@ -108,7 +108,7 @@ pub fn Ring.shade(edit self, index: u32) {
 // list of objects.
 pub fn Ring.shade_all(edit self, edit objects: [u32]) {
   claim @census().scanned == (old self).census().scanned
-  claim @stamps.has_same_counts(old @stamps)
+  claim @stamps.generations == old @stamps.generations
 
   count = @stamps.visit_all(edit objects)
   if count == 0 { return }
@@ -182,7 +182,7 @@ pub fn Ring.next_batch(edit self, edit batch: [u32]) {
 pub fn Ring.flip(edit self) -> Size {
   require @waiting == 0
   claim @stamps.cycle == old @stamps.cycle + 1
-  claim @stamps.has_same_counts(old @stamps)
+  claim @stamps.generations == old @stamps.generations
 
   freed = @unvisited
   @unvisited = u32(@census().scanned)

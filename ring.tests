@@ -1,6 +1,13 @@
-import ./stamps { nearly_fill }
+import ./stamps { are_same_stamps, has_object, nearly_fill }
 
 pub fn nearly_fill_stamps(edit ring: Ring) { nearly_fill(edit ring.stamps) }
+
+pub fn are_same_rings(a: Ring, b: Ring) -> Bool {
+  are_same_stamps(a.stamps, b.stamps)
+    and (a.nodes, a.shaded, a.census()) == (b.nodes, b.shaded, b.census())
+    and (a.first_free, a.first_waiting, a.first_scanned)
+      == (b.first_free, b.first_waiting, b.first_scanned)
+}
 
 // The objects of each stretch, in the ring's order. The free ones include the spare.
 pub data Stretches { free: List<u32>, unvisited: List<u32>, waiting: List<u32>, scanned: List<u32> }
@@ -17,7 +24,7 @@ pub fn checked_stretches(ring: Ring) -> Stretches {
 
   expect at == ring.first_free
   expect order.sorted() == List.filled_by(ring.nodes.size - 1, index => u32(index + 1))
-  expect ring.stamps.is_in_use(no_object) and not ring.stamps.is_unvisited(no_object)
+  expect has_object(ring.stamps, no_object) and not ring.stamps.is_unvisited(no_object)
 
   unvisited_from = ring.census().free + 1
   waiting_from = unvisited_from + ring.census().unvisited
@@ -26,7 +33,7 @@ pub fn checked_stretches(ring: Ring) -> Stretches {
   expect ring.first_waiting == order[waiting_from % order.size]
   expect ring.first_scanned == order[scanned_from % order.size]
   for position, index in order {
-    expect ring.stamps.is_in_use(index) == (position >= unvisited_from)
+    expect has_object(ring.stamps, index) == (position >= unvisited_from)
     if position >= unvisited_from {
       expect ring.stamps.is_unvisited(index) == (position < waiting_from)
     }

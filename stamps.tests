@@ -1,3 +1,14 @@
+// Whether an object is in use, in any generation.
+pub fn has_object(stamps: Stamps, index: u32) -> Bool {
+  decoded(stamps.words[index], stamps.key, stamps.other_bits) & stamps.color_mask == 0
+}
+
+// Code can't compare a record that has proof-only fields, so this compares all the others.
+pub fn are_same_stamps(a: Stamps, b: Stamps) -> Bool {
+  (a.words, a.overflow, a.color_mask, a.key, a.unvisited_bit, a.other_bits, a.cycle)
+    == (b.words, b.overflow, b.color_mask, b.key, b.unvisited_bit, b.other_bits, b.cycle)
+}
+
 type Step = reuse(u8) | visit(u8) | next_cycle | wait(u8)
 
 // With 3 bits of color they repeat every 8 cycles, and with 30 the second generation overflows.
@@ -28,7 +39,7 @@ test "stamps agree with plain numbers that never run out" (steps: List<Step>) {
 
     for index in 0..u32(count) {
       is_in_use = visited_in[index] >= stamps.cycle - 1
-      expect stamps.is_in_use(index) == is_in_use
+      expect has_object(stamps, index) == is_in_use
       if is_in_use {
         expect stamps.is_unvisited(index) == (visited_in[index] < stamps.cycle)
       }
@@ -66,7 +77,7 @@ test "a free object stays free however many cycles go by" {
   stamps.next_cycle()
   for _ in 0..3 * stamps.color_mask {
     stamps.next_cycle()
-    expect ends.all(index => not stamps.is_in_use(index))
+    expect ends.all(index => not has_object(stamps, index))
   }
 }
 

@@ -149,7 +149,7 @@ pub inline fn Treadmill.set_link(edit self, source: Handle, slot: Size, target: 
 pub fn Treadmill.collect(edit self, dose: Size) -> Progress {
   claim identical(@values, old @values) and @links == old @links and @roots == old @roots
   claim @completed_cycles() == (old self).completed_cycles() + Int(result.completed_cycle)
-  claim @ring.stamps.has_same_counts(old @ring.stamps)
+  claim @ring.stamps.generations == old @ring.stamps.generations
   claim result.steps <= dose
 
   // Until the cycle ends, each step of the dose scans exactly one root or event.
@@ -187,7 +187,7 @@ inline fn Treadmill.scan_roots(edit self, most: Size) -> Size {
 
 fn Treadmill.scan_root_batch(edit self, count: Size) {
   claim @scanned_so_far() == (old self).scanned_so_far() + count
-  claim @ring.stamps.has_same_counts(old @ring.stamps)
+  claim @ring.stamps.generations == old @ring.stamps.generations
 
   @targets[..count].copy_from(@roots[@roots_scanned..@roots_scanned + count])
   @ring.shade_all(edit @targets[..count])
@@ -211,7 +211,7 @@ inline fn Treadmill.scan_events(edit self, most: Size) -> Size {
 // waits for the read before it, so many cache misses overlap.
 fn Treadmill.scan_event_batch(edit self, count: Size) {
   claim @scanned_so_far() == (old self).scanned_so_far() + count
-  claim @ring.stamps.has_same_counts(old @ring.stamps)
+  claim @ring.stamps.generations == old @ring.stamps.generations
 
   @ring.next_batch(edit @batch[..count])
   gather_links<link_count>(@batch[..count], @links, edit @targets[..count * link_count])
@@ -238,7 +238,7 @@ spec fn Treadmill.scanned_so_far(self) -> Int { @roots_scanned + @census().scann
 // Shades an unvisited event that's being stored where the collector has already looked. That's
 // rare, and a `simd` function is never inlined, which keeps this code out of the host's loops.
 simd fn Treadmill.barrier(edit self, index: u32) {
-  claim @ring.stamps.has_same_objects(old @ring.stamps)
+  claim @ring.stamps.generations == old @ring.stamps.generations
 
   @ring.shade(index)
 }

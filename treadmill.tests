@@ -1,6 +1,14 @@
-import ./ring { checked_stretches, nearly_fill_stamps }
+import ./ring { are_same_rings, checked_stretches, nearly_fill_stamps }
+import ./stamps { has_object }
 
 type Pool = Treadmill<Int, 2>
+
+// This leaves out only the scratch space, and what's there for proofs.
+fn are_same_pools<n>(a: Treadmill<Int, n>, b: Treadmill<Int, n>) -> Bool {
+  are_same_rings(a.ring, b.ring)
+    and (a.values, a.links, a.roots, a.roots_scanned)
+      == (b.values, b.links, b.roots, b.roots_scanned)
+}
 
 test "an event holds its value, which can be changed in place" {
   var pool = Pool.new(2, 0, 0)
@@ -32,7 +40,7 @@ test "a pool holds exactly its capacity, and then says that it's dry and changes
   for pitch in 0..capacity { _ = pool.allocate(pitch) }
   before = pool
   expect pool.allocate(99) fails PoolDry {}
-  expect pool == before
+  expect are_same_pools(pool, before)
 }
 
 test "a handle from beyond the end of the pool is refused" {
@@ -149,7 +157,7 @@ test "a reclaimed event's handle finds nothing, even once its memory is reused" 
     expect pool.set_link(gone, 0, keeper) fails Reclaimed { handle: gone }
     expect pool.set_link(keeper, 0, gone) fails Reclaimed { handle: gone }
     expect pool.set_root(0, gone) fails Reclaimed { handle: gone }
-    expect pool == before
+    expect are_same_pools(pool, before)
   }
 }
 
@@ -229,7 +237,7 @@ fn expect_only_garbage_is_collected<n>(pool: Treadmill<Int, n>) {
   while later.completed_cycles() < pool.completed_cycles() + 2 { _ = later.collect(1) }
   expect later.values == pool.values and later.links == pool.links and later.roots == pool.roots
   for index in 1..u32(pool.values.size) {
-    expect later.ring.stamps.is_in_use(index) == reachable.has(index)
+    expect has_object(later.ring.stamps, index) == reachable.has(index)
   }
 }
 
