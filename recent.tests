@@ -1,3 +1,5 @@
+pub fn are_same_buffers(a: Recent, b: Recent) -> Bool { (a.items, a.end) == (b.items, b.end) }
+
 test "it gives back the end of all that was added" (additions: List<List<u32>>) {
   var recent = Recent.new(each(0, 3, 8)), added = List<u32>()
   recent.end = each(0, u32.max_value() - 2)

@@ -1,10 +1,12 @@
+import ./recent { are_same_buffers }
 import ./stamps { are_same_stamps, has_object, nearly_fill }
 
 pub fn nearly_fill_stamps(edit ring: Ring) { nearly_fill(edit ring.stamps) }
 
 pub fn are_same_rings(a: Ring, b: Ring) -> Bool {
   are_same_stamps(a.stamps, b.stamps)
-    and (a.nodes, a.shaded, a.census()) == (b.nodes, b.shaded, b.census())
+    and are_same_buffers(a.shaded, b.shaded)
+    and (a.nodes, a.census()) == (b.nodes, b.census())
     and (a.first_free, a.first_waiting, a.first_scanned)
       == (b.first_free, b.first_waiting, b.first_scanned)
 }
