@@ -27,3 +27,23 @@ pub spec fn Marks.shade_all(self, objects: [u32]) -> Marks {
   last = objects.last() else return self
   @shade_all(objects[..objects.size - 1]).shade(last)
 }
+
+// Shading adds the same objects to the queue whatever was in it. Each was unvisited, none is added
+// twice, and no other changes its color.
+pub proof fn shade_all_adds(marks: Marks, objects: [u32]) {
+  spec alone = Marks { colors: marks.colors, waiting: [] }.shade_all(objects)
+  claim marks.shade_all(objects)
+    == Marks { colors: alone.colors, waiting: marks.waiting + alone.waiting }
+  claim alone.colors.size == marks.colors.size, alone.waiting.all_distinct(index => index)
+  claim every index in alone.waiting {
+    index < marks.colors.size
+      and marks.colors[index] == :unvisited
+      and alone.colors[index] == :visited
+  }
+
+  claim every index in 0..marks.colors.size {
+    alone.colors[index] == marks.colors[index] or any added in alone.waiting { added == index }
+  }
+
+  if objects.size > 0 { shade_all_adds(marks, objects[..objects.size - 1]) }
+}
