@@ -16,7 +16,7 @@
 
 part proofs/ring
 
-import ./plain { Color, Marks, are_in_use, is_in_use, shade_all_adds }
+import ./plain { Color, Marks, are_in_use, flipped, is_in_use, shade_all_adds }
 import ./recent { Recent }
 import ./stamps { Stamps }
 
@@ -308,10 +308,7 @@ pub fn Ring.flip(edit self) -> Size {
   require @waiting == 0
   claim @stamps.cycle == old @stamps.cycle + 1
   claim result == old @unvisited, @free == old @free + result
-  claim every index in 1..@stamps.size() {
-    @stamps.colors[index]
-      == if (old @stamps.colors)[index] == :visited { Color.unvisited } else { Color.free }
-  }
+  claim @stamps.colors == flipped(old @stamps.colors)
 
   freed = @unvisited
   @unvisited = u32(@census().scanned)

@@ -7,6 +7,7 @@
 
 pub module
 
+import ./plain { Collector, Marks, are_in_use, is_in_use, shading_frees_nothing, targets_of }
 import ./ring { Ring, no_object }
 import ./stamps { is_generation }
 
@@ -35,7 +36,12 @@ pub type Treadmill<T: Plain, link_count> {
   // These are scratch space for a batch of waiting events, and for those that they lead to.
   batch: List<u32>,
   targets: List<u32>,
+  // The links again, with a list for each object.
+  link_lists: ProofOnly<List<List<u32>>>,
 } where values.size == ring.stamps.size(), links.size == values.size * link_count
+  claim @targets.size == @batch.size * link_count
+  claim @link_lists.size == @values.size, are_link_lists<link_count>(@link_lists, @links)
+  claim @as_plain().is_sound()
 
 // Fewer roots or events than this are scanned one at a time.
 const min_batch = 8
@@ -74,6 +80,7 @@ pub fn Treadmill.new(capacity: Capacity, root_count: Size, blank: T) -> Treadmil
     roots: List.filled_by(root_count, _ => no_event),
     batch: List.filled_by(batch_size, _ => no_event),
     targets: List.filled_by(batch_size * link_count, _ => no_event),
+    link_lists: proof_only(range_list(0, capacity + 2).map(_ => no_links(link_count))),
   }
 }
 
@@ -86,9 +93,25 @@ pub inline fn Treadmill.allocate(edit self, value: T) -> Handle fails PoolDry {
   claim if fails { identical(self, old self) }
   claim if succeeds { identical(@get(result), some(value)) }
 
+  claim if succeeds {
+    @as_plain() == (old self).as_plain().with_object(result.index, no_links(link_count))
+  }
+
+  spec before = @as_plain()
   index = @ring.acquire() else fail PoolDry {}
+  proof before.new_object_is_sound(index, no_links(link_count))
   @values[index] = value
-  for slot in 0..link_count { @links[@place_of(index, slot)] = no_event }
+  for slot in 0..link_count {
+    invariant are_link_lists<link_count>(old @link_lists, old @links)
+    invariant every place in 0..@links.size {
+      @links[place]
+        == if 0 <= place - Int(index) * link_count < slot { no_event } else { (old @links)[place] }
+    }
+
+    @links[place_of<link_count>(index, slot)] = no_event
+  }
+
+  @link_lists = proof_only(@link_lists.with_item_at(index, no_links(link_count)))
   Handle { index, generation: @ring.stamps.generation(index) }
 }
 
@@ -114,9 +137,13 @@ pub inline fn Treadmill.set_root(edit self, slot: Size, target: Handle?) fails R
   require slot < @root_count()
   claim fails == (target is some(handle) and not (old self).has(handle))
   claim if succeeds { @root(slot) == target } else { identical(self, old self) }
+  claim if succeeds {
+    @as_plain() == (old self).as_plain().with_root(slot, object_of(target))
+  }
 
   index = @index_of(target)
-  if @ring.stamps.is_unvisited(index) and slot < @roots_scanned { @barrier(index) }
+  proof @as_plain().new_root_is_sound(slot, index)
+  if @ring.stamps.is_unvisited(index) and slot < @roots_scanned { barrier(edit @ring, index) }
 
   @roots[slot] = index
 }
@@ -125,7 +152,7 @@ pub inline fn Treadmill.set_root(edit self, slot: Size, target: Handle?) fails R
 pub inline fn Treadmill.link(self, source: Handle, slot: Size) -> Handle? fails Reclaimed {
   require slot < link_count
 
-  @handle_of(@links[@place_of(@index_of(source), slot)])
+  @handle_of(@links[place_of<link_count>(@index_of(source), slot)])
 }
 
 // Points one of an event's links at an event, or with none, clears it.
@@ -135,12 +162,17 @@ pub inline fn Treadmill.set_link(edit self, source: Handle, slot: Size, target: 
   claim fails
     == (not (old self).has(source) or (target is some(handle) and not (old self).has(handle)))
   claim if succeeds { @link(source, slot) == target } else { identical(self, old self) }
+  claim if succeeds {
+    @as_plain() == (old self).as_plain().with_link(source.index, slot, object_of(target))
+  }
 
   from = @index_of(source)
   to = @index_of(target)
-  if @ring.stamps.is_ahead_of(from, to) { @barrier(to) }
+  proof @as_plain().new_link_is_sound(from, slot, to)
+  if @ring.stamps.is_ahead_of(from, to) { barrier(edit @ring, to) }
 
-  @links[@place_of(from, slot)] = to
+  @links[place_of<link_count>(from, slot)] = to
+  @link_lists = proof_only(@link_lists.with_item_at(from, @link_lists[from].with_item_at(slot, to)))
 }
 
 // Does at most `dose` steps of work. A step scans one root, scans one event's links, or completes
@@ -152,21 +184,34 @@ pub fn Treadmill.collect(edit self, dose: Size) -> Progress {
   claim @ring.stamps.generations == old @ring.stamps.generations
   claim result.steps <= dose
 
+  // However it batches them, it takes exactly the plain collector's steps.
+  claim @as_plain() == (old self).as_plain().after(result.steps)
+  claim if result.completed_cycle {
+    result.steps > 0
+      and (old self).as_plain().after(result.steps - 1).cycles == (old self).completed_cycles()
+  } else {
+    result.steps == dose and result.freed == 0
+  }
+
   // Until the cycle ends, each step of the dose scans exactly one root or event.
   claim result.completed_cycle or @scanned_so_far() == (old self).scanned_so_far() + dose
 
+  spec start = @as_plain()
   var left = dose
   while left > 0 {
+    invariant left <= dose, @as_plain() == start.after(dose - left)
     invariant @scanned_so_far() == (old self).scanned_so_far() + dose - left
 
+    spec done = dose - left
     if @roots_scanned < @roots.size {
       left -= @scan_roots(min(left, @roots.size - @roots_scanned))
     } else if @ring.waiting > 0 {
       left -= @scan_events(min(left, @ring.waiting))
     } else {
-      @roots_scanned = 0
-      return Progress { steps: dose - left + 1, completed_cycle: true, freed: @ring.flip() }
+      return Progress { steps: dose - left + 1, completed_cycle: true, freed: @complete_cycle() }
     }
+
+    proof start.steps_add_up(done, dose - left - done)
   }
 
   Progress { steps: dose, completed_cycle: false, freed: 0 }
@@ -174,7 +219,12 @@ pub fn Treadmill.collect(edit self, dose: Size) -> Progress {
 
 // Scans from one to `most` roots, and returns how many.
 inline fn Treadmill.scan_roots(edit self, most: Size) -> Size {
+  proved require 1 <= most <= @roots.size - @roots_scanned
+  claim 1 <= result <= most, @as_plain() == (old self).as_plain().after(result)
+  claim @scanned_so_far() == (old self).scanned_so_far() + result
+
   if most < min_batch or @targets.size < min_batch {
+    proof @as_plain().stays_sound(1)
     @ring.shade(@roots[@roots_scanned])
     @roots_scanned += 1
     return 1
@@ -186,8 +236,14 @@ inline fn Treadmill.scan_roots(edit self, most: Size) -> Size {
 }
 
 fn Treadmill.scan_root_batch(edit self, count: Size) {
+  proved require count <= @targets.size, count <= @roots.size - @roots_scanned
+  claim @as_plain() == (old self).as_plain().after(count)
   claim @scanned_so_far() == (old self).scanned_so_far() + count
-  claim @ring.stamps.generations == old @ring.stamps.generations
+
+  proof {
+    @as_plain().root_batch(count)
+    @as_plain().stays_sound(count)
+  }
 
   @targets[..count].copy_from(@roots[@roots_scanned..@roots_scanned + count])
   @ring.shade_all(edit @targets[..count])
@@ -196,9 +252,22 @@ fn Treadmill.scan_root_batch(edit self, count: Size) {
 
 // Scans from one to `most` waiting events, and returns how many.
 inline fn Treadmill.scan_events(edit self, most: Size) -> Size {
+  proved require 1 <= most <= @ring.waiting, @roots_scanned == @roots.size
+  claim 1 <= result <= most, @as_plain() == (old self).as_plain().after(result)
+  claim @scanned_so_far() == (old self).scanned_so_far() + result
+
   if most < min_batch or @batch.size < min_batch {
+    proof @as_plain().stays_sound(1)
     index = @ring.next_to_scan() else panic("no event is waiting")
-    for slot in 0..link_count { @ring.shade(@links[@place_of(index, slot)]) }
+    spec (marks, census) = (@ring.marks(), @ring.census())
+    for slot in 0..link_count {
+      invariant @ring.marks() == marks.shade_all(@link_lists[index][..slot])
+      invariant @ring.census().scanned == census.scanned
+
+      proof shading_frees_nothing(marks, @link_lists[index][..slot])
+      @ring.shade(@links[place_of<link_count>(index, slot)])
+    }
+
     return 1
   }
 
@@ -210,20 +279,54 @@ inline fn Treadmill.scan_events(edit self, most: Size) -> Size {
 // Does the same as scanning that many events one at a time. But nothing here branches on a color or
 // waits for the read before it, so many cache misses overlap.
 fn Treadmill.scan_event_batch(edit self, count: Size) {
+  proved require 1 <= count <= min(@batch.size, @ring.waiting), @roots_scanned == @roots.size
+  claim @as_plain() == (old self).as_plain().after(count)
   claim @scanned_so_far() == (old self).scanned_so_far() + count
-  claim @ring.stamps.generations == old @ring.stamps.generations
+
+  proof {
+    @as_plain().object_batch(count)
+    @as_plain().targets_are_in_use(count)
+    @as_plain().stays_sound(count)
+  }
 
   @ring.next_batch(edit @batch[..count])
-  gather_links<link_count>(@batch[..count], @links, edit @targets[..count * link_count])
+  prove @batch[..count] == (old self).ring.marks().waiting[..count]
+  gather_links<link_count>(
+    @batch[..count],
+    @links,
+    edit @targets[..count * link_count],
+    @link_lists,
+  )
   @ring.shade_all(edit @targets[..count * link_count])
 }
 
-fn gather_links<n>(batch: [u32], links: [u32], edit targets: [u32]) {
+fn gather_links<n>(
+  batch: [u32],
+  links: [u32],
+  edit targets: [u32],
+  lists: ProofOnly<List<List<u32>>>,
+) {
   require targets.size == batch.size * n
+  proved require are_link_lists<n>(lists, links), every index in batch { index < lists.size }
+  claim targets == targets_of(lists, batch)
 
   for at, index in batch {
+    invariant targets[..at * n] == targets_of(lists, batch[..at])
+
+    prove links[Int(index) * n..Int(index) * n + n] == lists[index]
     targets[at * n..at * n + n].copy_from(links[Int(index) * n..Int(index) * n + n])
   }
+}
+
+// Frees every event that's still unvisited, and returns how many those are.
+inline fn Treadmill.complete_cycle(edit self) -> Size {
+  proved require @roots_scanned == @roots.size, @ring.waiting == 0
+  claim @as_plain() == (old self).as_plain().step()
+  claim @completed_cycles() == (old self).completed_cycles() + 1
+
+  proof @as_plain().stays_sound(1)
+  @roots_scanned = 0
+  @ring.flip()
 }
 
 pub fn Treadmill.root_count(self) -> Size { @roots.size }
@@ -233,18 +336,39 @@ pub fn Treadmill.census(self) -> Census { @ring.census() }
 
 pub fn Treadmill.completed_cycles(self) -> Int { @ring.stamps.cycle }
 
+internal spec fn Treadmill.as_plain(self) -> Collector {
+  Collector {
+    marks: @ring.marks(),
+    roots: @roots,
+    links: @link_lists,
+    roots_scanned: @roots_scanned,
+    cycles: @ring.stamps.cycle,
+  }
+}
+
+spec fn are_link_lists<n>(lists: [List<u32>], links: [u32]) -> Bool {
+  links.size == lists.size * n and every index, list in lists {
+    list.size == n and every slot, target in list { target == links[index * n + slot] }
+  }
+}
+
+spec fn no_links(count: Int) -> List<u32> { range_list(0, count).map(_ => no_event) }
+
+spec fn object_of(target: Handle?) -> u32 { target?.index else no_event }
+
 spec fn Treadmill.scanned_so_far(self) -> Int { @roots_scanned + @census().scanned }
 
 // Shades an unvisited event that's being stored where the collector has already looked. That's
 // rare, and a `simd` function is never inlined, which keeps this code out of the host's loops.
-simd fn Treadmill.barrier(edit self, index: u32) {
-  claim @ring.stamps.generations == old @ring.stamps.generations
+simd fn barrier(edit ring: Ring, index: u32) {
+  proved require is_in_use(ring.stamps.colors, index)
+  claim ring.marks() == (old ring).marks().shade(index)
 
-  @ring.shade(index)
+  ring.shade(index)
 }
 
 // Where one of an event's links is in `links`.
-inline fn Treadmill.place_of(self, index: u32, slot: Size) -> Int { Int(index) * link_count + slot }
+inline fn place_of<n>(index: u32, slot: Size) -> Int { Int(index) * n + slot }
 
 inline fn Treadmill.index_of(self, target: Handle?) -> u32 fails Reclaimed {
   handle = target else return no_event
@@ -253,6 +377,8 @@ inline fn Treadmill.index_of(self, target: Handle?) -> u32 fails Reclaimed {
 }
 
 inline fn Treadmill.handle_of(self, index: u32) -> Handle? {
+  proved require is_in_use(@ring.stamps.colors, index)
+
   if index == no_event {
     none
   } else {

@@ -283,7 +283,7 @@ fn shape<n>(pool: Treadmill<Int, n>) -> List<Int> {
 }
 
 fn links_of<n>(pool: Treadmill<Int, n>, index: u32) -> List<u32> {
-  List.filled_by(n, slot => pool.links[pool.place_of(index, slot)])
+  List.filled_by(n, slot => pool.links[place_of<n>(index, slot)])
 }
 
 fn in_use<n>(pool: Treadmill<Int, n>) -> List<u32> {
