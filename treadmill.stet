@@ -69,6 +69,11 @@ Reclaimed is Shown {
 // Makes a pool of free events and empty roots. This is the only call that uses the heap. The blank
 // value fills the memory of events that haven't been used yet, and is never returned.
 pub fn Treadmill.new(capacity: Capacity, root_count: Size, blank: T) -> Treadmill<T, link_count> {
+  claim result.census() == Census { free: capacity, unvisited: 0, waiting: 0, scanned: 0 }
+  claim result.root_count() == root_count, result.completed_cycles() == 0
+  claim every slot in 0..root_count { result.root(slot) is none }
+  claim every handle: Handle { not result.has(handle) }
+
   batch_size = min(capacity, max_targets / max(link_count, 1))
 
   // `List.filled` can leave zeros unwritten, and their first use would then be a page fault on the
@@ -92,7 +97,22 @@ pub inline fn Treadmill.allocate(edit self, value: T) -> Handle fails PoolDry {
   claim fails == ((old self).census().free == 0)
   claim if fails { identical(self, old self) }
   claim if succeeds { identical(@get(result), some(value)) }
+  claim if succeeds {
+    every slot in 0..link_count { @link(result, slot) is none }
+  }
 
+  claim if succeeds { @census().free == (old self).census().free - 1 }
+
+  // No event was using its object, and every other event and root stays as it was.
+  claim if succeeds {
+    every other: Handle { other.index != result.index or not (old self).has(other) }
+  }
+
+  claim if succeeds {
+    every other: Handle { other == result or @has_same_event(old self, other) }
+  }
+
+  claim every slot in 0..@root_count() { @root(slot) == (old self).root(slot) }
   claim if succeeds {
     @as_plain() == (old self).as_plain().with_object(result.index, no_links(link_count))
   }
@@ -128,6 +148,7 @@ pub inline fn Treadmill.get(self, handle: Handle) -> edit T? {
 // Returns the event that a root holds.
 pub inline fn Treadmill.root(self, slot: Size) -> Handle? {
   require slot < @root_count()
+  claim if result is some(target) { @has(target) }
 
   @handle_of(@roots[slot])
 }
@@ -137,6 +158,10 @@ pub inline fn Treadmill.set_root(edit self, slot: Size, target: Handle?) fails R
   require slot < @root_count()
   claim fails == (target is some(handle) and not (old self).has(handle))
   claim if succeeds { @root(slot) == target } else { identical(self, old self) }
+
+  // Every event and every other root stays as it was.
+  claim every handle: Handle { @has_same_event(old self, handle) }
+  claim every other in 0..@root_count() { other == slot or @root(other) == (old self).root(other) }
   claim if succeeds {
     @as_plain() == (old self).as_plain().with_root(slot, object_of(target))
   }
@@ -151,6 +176,8 @@ pub inline fn Treadmill.set_root(edit self, slot: Size, target: Handle?) fails R
 // Returns the event that one of an event's links leads to.
 pub inline fn Treadmill.link(self, source: Handle, slot: Size) -> Handle? fails Reclaimed {
   require slot < link_count
+  claim fails == not @has(source)
+  claim if succeeds and result is some(target) { @has(target) }
 
   @handle_of(@links[place_of<link_count>(@index_of(source), slot)])
 }
@@ -162,6 +189,16 @@ pub inline fn Treadmill.set_link(edit self, source: Handle, slot: Size, target: 
   claim fails
     == (not (old self).has(source) or (target is some(handle) and not (old self).has(handle)))
   claim if succeeds { @link(source, slot) == target } else { identical(self, old self) }
+
+  // Every value, every root and every other link stays as it was.
+  claim every other: Handle { other == source or @has_same_event(old self, other) }
+  claim if succeeds {
+    identical(@get(source), (old self).get(source)) and every other in 0..link_count {
+      other == slot or @link(source, other) == (old self).link(source, other)
+    }
+  }
+
+  claim every other in 0..@root_count() { @root(other) == (old self).root(other) }
   claim if succeeds {
     @as_plain() == (old self).as_plain().with_link(source.index, slot, object_of(target))
   }
@@ -184,6 +221,13 @@ pub fn Treadmill.collect(edit self, dose: Size) -> Progress {
   claim @ring.stamps.generations == old @ring.stamps.generations
   claim result.steps <= dose
 
+  // Each root gives the same handle as before, and so does each link of an event that's still here.
+  // Those always find their events, so nothing reachable has gone. Only a cycle's end frees any.
+  claim every slot in 0..@root_count() { @root(slot) == (old self).root(slot) }
+  claim every handle: Handle {
+    @has_same_event(old self, handle) or (result.completed_cycle and not @has(handle))
+  }
+
   // However it batches them, it takes exactly the plain collector's steps.
   claim @as_plain() == (old self).as_plain().after(result.steps)
   claim if result.completed_cycle {
@@ -197,6 +241,10 @@ pub fn Treadmill.collect(edit self, dose: Size) -> Progress {
   claim result.completed_cycle or @scanned_so_far() == (old self).scanned_so_far() + dose
 
   spec start = @as_plain()
+  prove every steps in 0..dose + 1 { start.only_frees(start.after(steps)) } by {
+    start.steps_only_free(steps)
+  }
+
   var left = dose
   while left > 0 {
     invariant left <= dose, @as_plain() == start.after(dose - left)
@@ -335,6 +383,18 @@ pub fn Treadmill.root_count(self) -> Size { @roots.size }
 pub fn Treadmill.census(self) -> Census { @ring.census() }
 
 pub fn Treadmill.completed_cycles(self) -> Int { @ring.stamps.cycle }
+
+// Whether a handle finds nothing in both pools, or else the same value and the same links.
+pub spec fn Treadmill.has_same_event(
+  self,
+  other: Treadmill<T, link_count>,
+  handle: Handle,
+) -> Bool {
+  @has(handle) == other.has(handle)
+    and identical(@get(handle), other.get(handle))
+    and (not @has(handle)
+      or every slot in 0..link_count { @link(handle, slot) == other.link(handle, slot) })
+}
 
 internal spec fn Treadmill.as_plain(self) -> Collector {
   Collector {

@@ -165,7 +165,33 @@ pub proof fn Collector.references_are_in_use(self) {
 }
 
 pub proof fn shading_frees_nothing(marks: Marks, objects: [u32]) {
+  claim marks.shade_all(objects).colors.size == marks.colors.size
   claim every index in 0..marks.colors.size {
     is_in_use(marks.shade_all(objects).colors, index) == is_in_use(marks.colors, index)
+  }
+}
+
+// Whether no object has come back, and none has been freed unless a cycle was completed.
+pub spec fn Collector.only_frees(self, later: Collector) -> Bool {
+  later.marks.colors.size == @marks.colors.size
+    and later.cycles >= @cycles
+    and every index in 1..@marks.colors.size {
+      (@marks.colors[index] != :free and later.cycles > @cycles)
+        or is_in_use(later.marks.colors, index) == is_in_use(@marks.colors, index)
+    }
+}
+
+pub proof fn Collector.steps_only_free(self, steps: Int) {
+  claim @only_frees(@after(steps))
+
+  if steps > 0 {
+    spec last = @after(steps - 1)
+    @steps_only_free(steps - 1)
+    if last.marks.waiting.size > 0 {
+      shading_frees_nothing(
+        Marks { ..last.marks, waiting: last.marks.waiting[1..] },
+        last.links_of(last.marks.waiting[0]),
+      )
+    }
   }
 }
