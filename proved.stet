@@ -2,8 +2,10 @@
 // generic, so its claims are proved for the type that's named here.
 import ./treadmill { Handle, Treadmill }
 
+type Pool = Treadmill<Int, 2>
+
 // Makes every call that a host might make on its audio thread.
-pub fn audio_block(edit pool: Treadmill<Int, 2>, handle: Handle, slot: Size, dose: Size) {
+pub fn audio_block(edit pool: Pool, handle: Handle, slot: Size, dose: Size) {
   claim never allocates
   claim never frees
   claim terminates
@@ -13,4 +15,91 @@ pub fn audio_block(edit pool: Treadmill<Int, 2>, handle: Handle, slot: Size, dos
   pool.set_root(slot, pool.root(slot))
   _ = pool.collect(dose)
   _ = (pool.has(event), pool.census(), pool.completed_cycles(), pool.root_count())
+}
+
+// All that a host can do to a pool.
+pub type Action =
+  | allocate(Int)
+  | retune(Handle, Int)
+  | set_root(Size, Handle?)
+  | set_link(Handle, Size, Handle?)
+  | collect(Size)
+
+// The host carries on if an action is refused, and leaves out one whose slot doesn't exist.
+fn act(edit pool: Pool, action: Action) {
+  match action {
+    :allocate(value) => _ = pool.allocate(value) catch _ { return }
+    :retune(handle, value) => if edit pool.get(handle) is some(held) { held = value }
+    :set_root(slot, target) => if slot < pool.root_count() {
+      pool.set_root(slot, target) catch _ {}
+    }
+    :set_link(source, slot, target) => if slot < 2 {
+      pool.set_link(source, slot, target) catch _ {}
+    }
+    :collect(dose) => _ = pool.collect(dose)
+  }
+}
+
+// The event that's reached from a root by following the links in these slots.
+pub spec fn reached(pool: Pool, root: Size, path: [Size]) -> Handle? {
+  claim if result is some(event) { pool.has(event) }
+
+  last = path.last() else return if root < pool.root_count() { pool.root(root) } else { none }
+  source = try reached(pool, root, path[..path.size - 1])
+  if last < 2 {
+    pool.link(source, last) catch _ { never }
+  } else {
+    none
+  }
+}
+
+// Nothing reachable is reclaimed or altered. This starts from any pool, so it doesn't matter what
+// the host has done so far in the cycle.
+pub fn reachable_events_survive(edit pool: Pool, dose: Size, root: Size, path: [Size]) {
+  claim reached(pool, root, path) == reached(old pool, root, path)
+  claim if reached(old pool, root, path) is some(event) {
+    pool.has(event) and pool.get(event) == (old pool).get(event)
+  }
+
+  spec before = pool
+  _ = pool.collect(dose)
+  proof same_path(before, pool, root, path)
+}
+
+proof fn same_path(before: Pool, after: Pool, root: Size, path: [Size]) {
+  require after.root_count() == before.root_count()
+  require every slot in 0..after.root_count() { after.root(slot) == before.root(slot) }
+  require every handle: Handle {
+    not after.has(handle) or after.has_same_event(before, handle)
+  }
+
+  claim reached(after, root, path) == reached(before, root, path)
+
+  if path.size > 0 { same_path(before, after, root, path[..path.size - 1]) }
+}
+
+// If a handle once found an event and later doesn't, then it never finds one again.
+pub fn stale_handles_stay_stale(
+  edit pool: Pool,
+  handle: Handle,
+  first: [Action],
+  then: [Action],
+) -> Bool {
+  claim result
+
+  if not pool.has(handle) { return true }
+  for action in first {
+    invariant pool.has_issued(handle)
+
+    act(edit pool, action)
+  }
+
+  if pool.has(handle) { return true }
+  for action in then {
+    invariant pool.has_issued(handle) and not pool.has(handle)
+
+    act(edit pool, action)
+  }
+
+  pool.get(handle) is none
 }

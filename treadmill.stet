@@ -42,6 +42,14 @@ pub type Treadmill<T: Plain, link_count> {
   claim @targets.size == @batch.size * link_count
   claim @link_lists.size == @values.size, are_link_lists<link_count>(@link_lists, @links)
   claim @as_plain().is_sound()
+  // Once a handle's event has been reclaimed, no call makes the handle find anything again.
+  claim every pub method except [get] {
+    every handle: Handle {
+      if (old self).has_issued(handle) {
+        @has_issued(handle) and ((old self).has(handle) or not @has(handle))
+      }
+    }
+  }
 
 // Fewer roots or events than this are scanned one at a time.
 const min_batch = 8
@@ -394,6 +402,11 @@ pub spec fn Treadmill.has_same_event(
     and identical(@get(handle), other.get(handle))
     and (not @has(handle)
       or every slot in 0..link_count { @link(handle, slot) == other.link(handle, slot) })
+}
+
+// Whether a handle's object has reached its generation, so that it can't be a later event's.
+internal spec fn Treadmill.has_issued(self, handle: Handle) -> Bool {
+  handle.index < @values.size and handle.generation <= @ring.stamps.generations[handle.index]
 }
 
 internal spec fn Treadmill.as_plain(self) -> Collector {
