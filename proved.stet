@@ -27,16 +27,34 @@ pub type Action =
 
 // The host carries on if an action is refused, and leaves out one whose slot doesn't exist.
 fn act(edit pool: Pool, action: Action) {
+  claim pool.keeps_doomed(old pool, stored_by(action))
+
+  spec before = pool
   match action {
-    :allocate(value) => _ = pool.allocate(value) catch _ { return }
+    :allocate(value) => {
+      _event = pool.allocate(value) catch _ { return }
+      proof pool.doomed_after_allocate(before, _event)
+    }
     :retune(handle, value) => if edit pool.get(handle) is some(held) { held = value }
     :set_root(slot, target) => if slot < pool.root_count() {
-      pool.set_root(slot, target) catch _ {}
+      pool.set_root(slot, target) catch _ { return }
+      proof pool.doomed_after_set_root(before, slot, target)
     }
     :set_link(source, slot, target) => if slot < 2 {
-      pool.set_link(source, slot, target) catch _ {}
+      pool.set_link(source, slot, target) catch _ { return }
+      proof pool.doomed_after_set_link(before, source, slot, target)
     }
-    :collect(dose) => _ = pool.collect(dose)
+    :collect(dose) => {
+      _progress = pool.collect(dose)
+      proof pool.doomed_after_collect(before, _progress.steps)
+    }
+  }
+}
+
+spec fn stored_by(action: Action) -> Handle? {
+  match action {
+    :set_root(_, target) | :set_link(_, _, target) => target
+    else => none
   }
 }
 
@@ -102,4 +120,60 @@ pub fn stale_handles_stay_stale(
   }
 
   pool.get(handle) is none
+}
+
+// Garbage is free within two completed cycles, whatever the host does short of storing it again.
+pub fn garbage_is_freed(edit pool: Pool, garbage: [Handle], actions: [Action]) {
+  proved require pool.is_cut_off(garbage)
+  proved require every action in actions {
+    stored_by(action) is not some(event) or not garbage.has(event)
+  }
+
+  claim if pool.completed_cycles() >= (old pool).completed_cycles() + 2 {
+    every event in garbage { not pool.has(event) }
+  }
+
+  spec since = pool.completed_cycles()
+  proof pool.cut_off_is_doomed(garbage)
+  for action in actions {
+    invariant pool.has_doomed(garbage, since)
+
+    act(edit pool, action)
+  }
+}
+
+spec data Route { root: Size, path: List<Size> }
+
+spec fn is_reachable(pool: Pool, event: Handle) -> Bool {
+  any route: Route { reached(pool, route.root, route.path) == event }
+}
+
+// So that applies to all the events that no root leads to, loops included.
+pub proof fn unreachable_events_are_cut_off(pool: Pool, garbage: [Handle]) {
+  require every event: Handle {
+    garbage.has(event) == (pool.has(event) and not is_reachable(pool, event))
+  }
+
+  claim pool.is_cut_off(garbage)
+
+  prove every root in 0..pool.root_count() {
+    pool.root(root) is not some(event) or is_reachable(pool, event)
+  } by {
+    route_counts(pool, Route { root, path: [] })
+  }
+
+  prove every route: Route {
+    if reached(pool, route.root, route.path) is some(source) {
+      every slot in 0..2 {
+        pool.link(source, slot) is not some(event) or is_reachable(pool, event)
+      }
+    }
+  } by {
+    route_counts(pool, Route { ..route, path: route.path + [0] })
+    route_counts(pool, Route { ..route, path: route.path + [1] })
+  }
+}
+
+proof fn route_counts(pool: Pool, route: Route) {
+  claim if reached(pool, route.root, route.path) is some(event) { is_reachable(pool, event) }
 }

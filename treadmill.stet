@@ -7,7 +7,11 @@
 
 pub module
 
-import ./plain { Collector, Marks, are_in_use, is_in_use, shading_frees_nothing, targets_of }
+part proofs/garbage
+
+import ./plain {
+  Collector, Marks, are_in_use, is_in_use, shade_all_visits, shading_frees_nothing, targets_of,
+}
 import ./ring { Ring, no_object }
 import ./stamps { is_generation }
 
@@ -123,6 +127,14 @@ pub inline fn Treadmill.allocate(edit self, value: T) -> Handle fails PoolDry {
   claim every slot in 0..@root_count() { @root(slot) == (old self).root(slot) }
   claim if succeeds {
     @as_plain() == (old self).as_plain().with_object(result.index, no_links(link_count))
+  }
+
+  // Its handle has never been returned before.
+  claim if succeeds {
+    result.index < @values.size
+      and not (old self).has_issued(result)
+      and @ring.stamps.generations
+        == (old @ring.stamps.generations).with_item_at(result.index, result.generation)
   }
 
   spec before = @as_plain()
@@ -402,6 +414,19 @@ pub spec fn Treadmill.has_same_event(
     and identical(@get(handle), other.get(handle))
     and (not @has(handle)
       or every slot in 0..link_count { @link(handle, slot) == other.link(handle, slot) })
+}
+
+// Whether some events are all in the pool, and no root or other event refers to any of them.
+pub spec fn Treadmill.is_cut_off(self, events: [Handle]) -> Bool {
+  (every event in events { @has(event) })
+    and (every slot in 0..@root_count() {
+      @root(slot) is not some(target) or not events.has(target)
+    })
+    and every other: Handle {
+      not @has(other) or events.has(other) or every slot in 0..link_count {
+        (@link(other, slot) catch _ { never }) is not some(target) or not events.has(target)
+      }
+    }
 }
 
 // Whether a handle's object has reached its generation, so that it can't be a later event's.

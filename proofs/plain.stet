@@ -46,7 +46,7 @@ spec fn is_shaded(was: Marks, now: Marks) -> Bool {
     }
 }
 
-proof fn shade_all_visits(marks: Marks, objects: [u32]) {
+pub proof fn shade_all_visits(marks: Marks, objects: [u32]) {
   spec now = marks.shade_all(objects)
   claim is_shaded(marks, now)
   claim every index in objects {
