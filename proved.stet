@@ -1,6 +1,7 @@
 // This file is only here for its proofs, and the package's users can't import it. The pool is
 // generic, so its claims are proved for the type that's named here.
-import ./treadmill { Handle, Treadmill }
+import ./stamps
+import ./treadmill { Capacity, Handle, Treadmill }
 
 type Pool = Treadmill<Int, 2>
 
@@ -28,6 +29,7 @@ pub type Action =
 // The host carries on if an action is refused, and leaves out one whose slot doesn't exist.
 fn act(edit pool: Pool, action: Action) {
   claim pool.keeps_doomed(old pool, stored_by(action))
+  claim never panics except [stamps.counted]
 
   spec before = pool
   match action {
@@ -55,6 +57,25 @@ spec fn stored_by(action: Action) -> Handle? {
   match action {
     :set_root(_, target) | :set_link(_, _, target) => target
     else => none
+  }
+}
+
+// No call panics, with any handle, unless its slot doesn't exist or a count has reached 2^63.
+pub fn nothing_panics(
+  capacity: Capacity,
+  root_count: Size,
+  actions: [Action],
+  handle: Handle,
+  slot: Size,
+) {
+  claim never panics except [stamps.counted]
+
+  var pool = Pool.new(capacity, root_count, 0)
+  for action in actions { act(edit pool, action) }
+  _ = (pool.has(handle), pool.get(handle), pool.census(), pool.completed_cycles())
+  if slot < pool.root_count() { _ = pool.root(slot) }
+  if slot < 2 {
+    _ = pool.link(handle, slot) catch _ { return }
   }
 }
 

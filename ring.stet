@@ -131,6 +131,7 @@ pub inline fn Ring.acquire(edit self) -> u32? {
   if @free == 0 { return none }
 
   index = @first_free
+  if not (no_object < index < @nodes.size) { panic("the free stretch has left the pool") }
   @stamps.reuse(index)
   @first_free = @nodes[index].next
   @free -= 1

@@ -16,7 +16,7 @@ pub type Stamps {
   words: List<u32>,
   // These stay zero for billions of events, and until then the system gives them no memory.
   overflow: List<Count>,
-  color_mask: u32,
+  color_mask: Mask,
   // The low half is this cycle's color. The high half is the mask's complement, so it's negative,
   // and one pool's generations can't be taken for the colors of a pool with another mask.
   key: Int,
@@ -44,7 +44,13 @@ pub type Stamps {
     0 <= @cycle - @dates[index] <= 2 + since_turn(index, turn_of(@cycle, @color_mask), @color_mask)
   }
 
+type Mask = u32 where it < is_full
 type Count = Int where it >= 0
+
+// At a billion a second, a count would last for 292 years.
+inline fn counted(count: Count) -> Count {
+  count.checked_add(1) else panic("a count has reached 2^63")
+}
 
 // How many stamps a cycle refreshes. With more, fewer colors would do, but a flip would be slower.
 const refresh_size = 64
@@ -179,7 +185,8 @@ pub fn Stamps.visit_all(edit self, edit objects: [u32]) -> Size {
 // Returns a number for an object in use, which is greater each time that it's handed out. It's
 // negative until the stamp is full.
 pub inline fn Stamps.generation(self, index: u32) -> Int {
-  proved require index < @size(), @colors[index] != :free
+  require index < @size()
+  proved require @colors[index] != :free
   claim result == @generations[index], is_generation(result)
 
   proof read_generation(self, index)
@@ -204,7 +211,7 @@ pub inline fn Stamps.has(self, index: u32, generation: Int) -> Bool {
 
 // Makes a free object a visited one, in a new generation.
 pub inline fn Stamps.reuse(edit self, index: u32) {
-  proved require index < @size()
+  require index < @size()
   claim @colors == (old @colors).with_item_at(index, :visited)
   claim @generations == (old @generations).with_item_at(index, @generations[index])
   claim @generations[index] > (old @generations)[index]
@@ -215,7 +222,7 @@ pub inline fn Stamps.reuse(edit self, index: u32) {
     @words[index] = ((word | @color_mask) + 1) | u32.wrap(@key)
   } else {
     @words[index] = is_full | u32.wrap(@key)
-    @overflow[index] += 1
+    @overflow[index] = counted(@overflow[index])
   }
 
   spec generation = generation_of(@words[index], @overflow[index], @color_mask)
@@ -231,7 +238,7 @@ pub fn Stamps.next_cycle(edit self) {
     @colors[index] == if (old @colors)[index] == :visited { Color.unvisited } else { Color.free }
   }
 
-  @cycle += 1
+  @cycle = counted(@cycle)
   proof next_key(@key, @unvisited_bit, @color_mask, @cycle - 1)
   proof next_turn(@cycle - 1, @color_mask)
   @unvisited_bit = color_of(@cycle, @color_mask) ^ u32.wrap(@key)

@@ -366,6 +366,7 @@ fn Treadmill.scan_event_batch(edit self, count: Size) {
     @link_lists,
   )
   @ring.shade_all(edit @targets[..count * link_count])
+  prove @as_plain() == (old self).as_plain().after(count)
 }
 
 fn gather_links<n>(
@@ -477,9 +478,8 @@ inline fn Treadmill.index_of(self, target: Handle?) -> u32 fails Reclaimed {
 inline fn Treadmill.handle_of(self, index: u32) -> Handle? {
   proved require is_in_use(@ring.stamps.colors, index)
 
-  if index == no_event {
-    none
-  } else {
-    Handle { index, generation: @ring.stamps.generation(index) }
-  }
+  if index == no_event { return none }
+  if index >= @ring.stamps.size() { panic("a root or a link leads outside the pool") }
+
+  Handle { index, generation: @ring.stamps.generation(index) }
 }

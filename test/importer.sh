@@ -14,6 +14,10 @@ sed -n '/^```stet$/,/^```$/p' "$package/README.md" | grep -v '^```' > src/main.s
 stet build -o tmp/example
 test "$(tmp/example)" = "block 53 freed 2 events"
 
+# It leaves no guard unproved, in its own code or in the package's.
+stet check -v > tmp/report.txt 2>&1
+if grep warning: tmp/report.txt; then exit 1; fi
+
 # The model's tests need nothing that a user lacks. They compare handles, and use them as keys.
 echo 'fn main() {}' > src/main.stet
 sed 's|^import treadmill|import synth/treadmill|' "$package/tests/model.tests" > src/main.tests
@@ -63,6 +67,8 @@ write_program '[call] = Env.args() else return
     some(2) => pool.set_root(Env.args().size, event)
     else => _ = pool.root(Env.args().size)
   }'
+stet check -v > tmp/report.txt 2>&1
+if grep '^deps/.*warning:' tmp/report.txt; then exit 1; fi
 stet build -o tmp/slots
 tmp/slots
 for call in 0 1 2 3; do
