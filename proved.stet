@@ -35,20 +35,20 @@ fn act(edit pool: Pool, action: Action) {
   match action {
     :allocate(value) => {
       _event = pool.allocate(value) catch _ { return }
-      proof pool.doomed_after_allocate(before, _event)
+      proof treadmill.doomed_after_allocate(pool, before, _event)
     }
     :retune(handle, value) => if edit pool.get(handle) is some(held) { held = value }
     :set_root(slot, target) => if slot < pool.root_count() {
       pool.set_root(slot, target) catch _ { return }
-      proof pool.doomed_after_set_root(before, slot, target)
+      proof treadmill.doomed_after_set_root(pool, before, slot, target)
     }
     :set_link(source, slot, target) => if slot < 2 {
       pool.set_link(source, slot, target) catch _ { return }
-      proof pool.doomed_after_set_link(before, source, slot, target)
+      proof treadmill.doomed_after_set_link(pool, before, source, slot, target)
     }
     :collect(dose) => {
       _progress = pool.collect(dose)
-      proof pool.doomed_after_collect(before, _progress.steps)
+      proof treadmill.doomed_after_collect(pool, before, _progress.steps)
     }
   }
 }
@@ -155,7 +155,7 @@ pub fn garbage_is_freed(edit pool: Pool, garbage: [Handle], actions: [Action]) {
   }
 
   spec since = pool.completed_cycles()
-  proof pool.cut_off_is_doomed(garbage)
+  proof treadmill.cut_off_is_doomed(pool, garbage)
   for action in actions {
     invariant pool.has_doomed(garbage, since)
 

@@ -1,8 +1,6 @@
 import ./ring { are_same_rings, checked_stretches, nearly_fill_stamps }
 import ./stamps { has_object }
 
-type Pool = Treadmill<Int, 2>
-
 // This leaves out only the scratch space, and what's there for proofs.
 fn are_same_pools<n>(a: Treadmill<Int, n>, b: Treadmill<Int, n>) -> Bool {
   are_same_rings(a.ring, b.ring)

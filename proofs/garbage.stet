@@ -3,6 +3,9 @@
 
 part of treadmill
 
+// The pool that proved.stet is about.
+type Pool = Treadmill<Int, 2>
+
 // Whether nothing outside a group refers to it, and it's as far gone as it should be if that's been
 // so from the cycle `since`. The group has a Bool for each object.
 spec fn is_doomed(plain: Collector, group: [Bool], since: Int) -> Bool {
@@ -70,24 +73,24 @@ internal spec fn Treadmill.has_doomed(self, events: [Handle], since: Int) -> Boo
     and is_doomed(@as_plain(), objects_of(@ring.stamps.generations, events), since)
 }
 
-internal proof fn Treadmill.cut_off_is_doomed(self, events: [Handle]) {
-  require @is_cut_off(events)
-  claim @has_doomed(events, @completed_cycles())
+internal proof fn cut_off_is_doomed(pool: Pool, events: [Handle]) {
+  require pool.is_cut_off(events)
+  claim pool.has_doomed(events, pool.completed_cycles())
 
-  spec group = objects_of(@ring.stamps.generations, events)
-  prove every slot, root in @roots { not is_among(group, root) } by {
-    prove @root(slot) == @handle_of(root)
+  spec group = objects_of(pool.ring.stamps.generations, events)
+  prove every slot, root in pool.roots { not is_among(group, root) } by {
+    prove pool.root(slot) == pool.handle_of(root)
   }
 
   prove every index in 1..group.size {
-    if not group[index] and is_in_use(@ring.stamps.colors, index) {
-      every target in @link_lists[index] { not is_among(group, target) }
+    if not group[index] and is_in_use(pool.ring.stamps.colors, index) {
+      every target in pool.link_lists[index] { not is_among(group, target) }
     }
   } by {
-    if @handle_of(u32(index)) is some(source) {
-      prove @has(source) and not events.has(source)
-      prove every slot in 0..link_count {
-        @link(source, slot) == @handle_of(@link_lists[index][slot])
+    if pool.handle_of(u32(index)) is some(source) {
+      prove pool.has(source) and not events.has(source)
+      prove every slot in 0..2 {
+        pool.link(source, slot) == pool.handle_of(pool.link_lists[index][slot])
       }
     }
   }
@@ -110,71 +113,58 @@ internal spec fn Treadmill.keeps_doomed(
 
 // Each of the lemmas below requires what its call claims.
 
-internal proof fn Treadmill.doomed_after_collect(
-  self,
-  before: Treadmill<T, link_count>,
-  steps: Int,
-) {
-  require @ring.stamps.generations == before.ring.stamps.generations
-  require @as_plain() == before.as_plain().after(steps)
-  claim @keeps_doomed(before, none)
+internal proof fn doomed_after_collect(pool: Pool, before: Pool, steps: Int) {
+  require pool.ring.stamps.generations == before.ring.stamps.generations
+  require pool.as_plain() == before.as_plain().after(steps)
+  claim pool.keeps_doomed(before, none)
 
   prove every events: List<Handle> {
     every since: Int {
-      if before.has_doomed(events, since) { @has_doomed(events, since) }
+      if before.has_doomed(events, since) { pool.has_doomed(events, since) }
     }
   } by {
     doomed_after_steps(
       before.as_plain(),
-      objects_of(@ring.stamps.generations, events),
+      objects_of(pool.ring.stamps.generations, events),
       since,
       steps,
     )
   }
 }
 
-internal proof fn Treadmill.doomed_after_set_root(
-  self,
-  before: Treadmill<T, link_count>,
-  slot: Size,
-  target: Handle?,
-) {
-  require @ring.stamps.generations == before.ring.stamps.generations
+internal proof fn doomed_after_set_root(pool: Pool, before: Pool, slot: Size, target: Handle?) {
+  require pool.ring.stamps.generations == before.ring.stamps.generations
   require slot < before.root_count(), target is not some(event) or before.has(event)
-  require @as_plain() == before.as_plain().with_root(slot, object_of(target))
-  claim @keeps_doomed(before, target)
+  require pool.as_plain() == before.as_plain().with_root(slot, object_of(target))
+  claim pool.keeps_doomed(before, target)
 }
 
-internal proof fn Treadmill.doomed_after_set_link(
-  self,
-  before: Treadmill<T, link_count>,
+internal proof fn doomed_after_set_link(
+  pool: Pool,
+  before: Pool,
   source: Handle,
   slot: Size,
   target: Handle?,
 ) {
-  require @ring.stamps.generations == before.ring.stamps.generations
-  require slot < link_count, before.has(source), target is not some(event) or before.has(event)
-  require @as_plain() == before.as_plain().with_link(source.index, slot, object_of(target))
-  claim @keeps_doomed(before, target)
+  require pool.ring.stamps.generations == before.ring.stamps.generations
+  require slot < 2, before.has(source), target is not some(event) or before.has(event)
+  require pool.as_plain() == before.as_plain().with_link(source.index, slot, object_of(target))
+  claim pool.keeps_doomed(before, target)
 }
 
-internal proof fn Treadmill.doomed_after_allocate(
-  self,
-  before: Treadmill<T, link_count>,
-  event: Handle,
-) {
+internal proof fn doomed_after_allocate(pool: Pool, before: Pool, event: Handle) {
   require event.index < before.values.size, not before.has_issued(event)
-  require @ring.stamps.generations
+  require pool.ring.stamps.generations
     == before.ring.stamps.generations.with_item_at(event.index, event.generation)
-  require @as_plain() == before.as_plain().with_object(event.index, no_links(link_count))
-  claim @keeps_doomed(before, none)
+  require pool.as_plain() == before.as_plain().with_object(event.index, no_links(2))
+  claim pool.keeps_doomed(before, none)
 
   prove every events: List<Handle> {
     every since: Int {
-      if before.has_doomed(events, since) { @has_doomed(events, since) }
+      if before.has_doomed(events, since) { pool.has_doomed(events, since) }
     }
   } by {
-    prove objects_of(@ring.stamps.generations, events)
+    prove objects_of(pool.ring.stamps.generations, events)
       == objects_of(before.ring.stamps.generations, events).with_item_at(event.index, false)
   }
 }
