@@ -354,7 +354,6 @@ fn Treadmill.scan_event_batch(edit self, count: Size) {
   proof {
     @as_plain().object_batch(count)
     @as_plain().targets_are_in_use(count)
-    @as_plain().stays_sound(count)
   }
 
   @ring.next_batch(edit @batch[..count])
@@ -366,7 +365,12 @@ fn Treadmill.scan_event_batch(edit self, count: Size) {
     @link_lists,
   )
   @ring.shade_all(edit @targets[..count * link_count])
-  prove @as_plain() == (old self).as_plain().after(count)
+
+  // An importer proves this again for its own pool, and without these steps that can run too long.
+  proof {
+    prove @as_plain() == (old self).as_plain().after(count)
+    prove @as_plain().is_sound() by { (old self).as_plain().stays_sound(count) }
+  }
 }
 
 fn gather_links<n>(

@@ -18,6 +18,33 @@ test "$(tmp/example)" = "block 53 freed 2 events"
 stet check -v > tmp/report.txt 2>&1
 if grep warning: tmp/report.txt; then exit 1; fi
 
+# A user's proof repeats some of the package's for its own pool, so those have to pass for others
+# too: here with floats, handles in the values, and any number of links.
+stet prove
+for links in 0 1 9; do
+  cat > src/main.stet <<END
+import synth/treadmill { Handle, Treadmill }
+
+data Note { hertz: F32, echo: Handle? = none }
+
+fn main() {
+  var pool = Treadmill<Note, $links>.new(100, 2, Note { hertz: 0.0 })
+  echo = pool.allocate(Note { hertz: 880.0 })
+  event = pool.allocate(Note { hertz: 440.0, echo })
+  for slot in 0..$links { pool.set_link(event, slot, pool.link(echo, slot)) }
+  pool.set_root(0, event)
+  if edit pool.get(event) is some(note) { note.hertz = 220.0 }
+  for _ in 0..2 { _ = pool.collect(8) }
+  Console.print("{pool.root(0) == event} {pool.get(event)?.hertz else 0.0} {pool.has(echo)}")
+}
+END
+  stet prove
+  stet build -o tmp/shape
+
+  # A handle inside a value doesn't keep its event.
+  test "$(tmp/shape)" = "true 220 false"
+done
+
 # The model's tests need nothing that a user lacks. They compare handles, and use them as keys.
 echo 'fn main() {}' > src/main.stet
 sed 's|^import treadmill|import synth/treadmill|' "$package/tests/model.tests" > src/main.tests
