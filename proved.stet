@@ -29,6 +29,9 @@ pub type Action =
 // The host carries on if an action is refused, and leaves out one whose slot doesn't exist.
 fn act(edit pool: Pool, action: Action) {
   claim pool.keeps_doomed(old pool, stored_by(action))
+  claim pool.completed_cycles() >= (old pool).completed_cycles()
+  claim pool.completed_cycles() > (old pool).completed_cycles()
+    or pool.most_steps_left() == (old pool).most_steps_left() - dose_of(action)
   claim never panics except [stamps.counted]
 
   spec before = pool
@@ -161,6 +164,26 @@ pub fn garbage_is_freed(edit pool: Pool, garbage: [Handle], actions: [Action]) {
 
     act(edit pool, action)
   }
+}
+
+// Those cycles do get completed. However the host edits the pool meanwhile, a cycle ends once its
+// doses add up to more than the roots, and the events that were still to be scanned.
+pub fn cycles_complete(edit pool: Pool, actions: [Action]) {
+  spec start = old pool
+  spec work = start.root_count() + start.census().unvisited + start.census().waiting
+  claim if actions.sum(dose_of) > work { pool.completed_cycles() > start.completed_cycles() }
+
+  for at, action in actions {
+    invariant pool.completed_cycles() >= start.completed_cycles()
+    invariant pool.completed_cycles() > start.completed_cycles()
+      or pool.most_steps_left() == start.most_steps_left() - actions[..at].sum(dose_of)
+
+    act(edit pool, action)
+  }
+}
+
+spec fn dose_of(action: Action) -> Int {
+  if action is :collect(dose) { dose } else { 0 }
 }
 
 spec data Route { root: Size, path: List<Size> }

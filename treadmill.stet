@@ -54,6 +54,13 @@ pub type Treadmill<T: Plain, link_count> {
       }
     }
   }
+  // The census always adds up to the capacity.
+  claim every pub method except [get] { @census_total() == (old self).census_total() }
+  // The host's edits never make a cycle longer, and never complete one.
+  claim every pub method except [get, collect] {
+    @most_steps_left() == (old self).most_steps_left()
+      and @completed_cycles() == (old self).completed_cycles()
+  }
 
 // Fewer roots or events than this are scanned one at a time.
 const min_batch = 8
@@ -178,6 +185,7 @@ pub inline fn Treadmill.set_root(edit self, slot: Size, target: Handle?) fails R
   require slot < @root_count()
   claim fails == (target is some(handle) and not (old self).has(handle))
   claim if succeeds { @root(slot) == target } else { identical(self, old self) }
+  claim @census().free == (old self).census().free
 
   // Every event and every other root stays as it was.
   claim every handle: Handle { @has_same_event(old self, handle) }
@@ -209,6 +217,7 @@ pub inline fn Treadmill.set_link(edit self, source: Handle, slot: Size, target: 
   claim fails
     == (not (old self).has(source) or (target is some(handle) and not (old self).has(handle)))
   claim if succeeds { @link(source, slot) == target } else { identical(self, old self) }
+  claim @census().free == (old self).census().free
 
   // Every value, every root and every other link stays as it was.
   claim every other: Handle { other == source or @has_same_event(old self, other) }
@@ -240,6 +249,7 @@ pub fn Treadmill.collect(edit self, dose: Size) -> Progress {
   claim @completed_cycles() == (old self).completed_cycles() + Int(result.completed_cycle)
   claim @ring.stamps.generations == old @ring.stamps.generations
   claim result.steps <= dose
+  claim @census().free == (old self).census().free + result.freed
 
   // Each root gives the same handle as before, and so does each link of an event that's still here.
   // Those always find their events, so nothing reachable has gone. Only a cycle's end frees any.
@@ -269,6 +279,7 @@ pub fn Treadmill.collect(edit self, dose: Size) -> Progress {
   while left > 0 {
     invariant left <= dose, @as_plain() == start.after(dose - left)
     invariant @scanned_so_far() == (old self).scanned_so_far() + dose - left
+    invariant @census().free == (old self).census().free
 
     spec done = dose - left
     if @roots_scanned < @roots.size {
@@ -432,6 +443,16 @@ pub spec fn Treadmill.is_cut_off(self, events: [Handle]) -> Bool {
         (@link(other, slot) catch _ { never }) is not some(target) or not events.has(target)
       }
     }
+}
+
+// The current cycle can't take more steps than this, even if every unvisited event is found.
+internal spec fn Treadmill.most_steps_left(self) -> Int {
+  @root_count() - @roots_scanned + @census().unvisited + @census().waiting + 1
+}
+
+spec fn Treadmill.census_total(self) -> Int {
+  census = @census()
+  census.free + census.unvisited + census.waiting + census.scanned
 }
 
 // Whether a handle's object has reached its generation, so that it can't be a later event's.
