@@ -32,6 +32,12 @@ fn act(edit pool: Pool, action: Action) {
   claim pool.completed_cycles() >= (old pool).completed_cycles()
   claim pool.completed_cycles() > (old pool).completed_cycles()
     or pool.most_steps_left() == (old pool).most_steps_left() - dose_of(action)
+  claim every event: Handle {
+    every cycle: Int {
+      if (old pool).is_safe_through(event, cycle) { pool.is_safe_through(event, cycle) }
+    }
+  }
+
   claim never panics except [stamps.counted]
 
   spec before = pool
@@ -52,6 +58,7 @@ fn act(edit pool: Pool, action: Action) {
     :collect(dose) => {
       _progress = pool.collect(dose)
       proof treadmill.doomed_after_collect(pool, before, _progress.steps)
+      proof before.as_plain().visited_objects_last(_progress.steps)
     }
   }
 }
@@ -118,6 +125,31 @@ proof fn same_path(before: Pool, after: Pool, root: Size, path: [Size]) {
   claim reached(after, root, path) == reached(before, root, path)
 
   if path.size > 0 { same_path(before, after, root, path[..path.size - 1]) }
+}
+
+// A new event outlives the cycle in which it was made, even if nothing refers to it.
+pub fn new_events_outlive_their_cycle(edit pool: Pool, value: Int, actions: [Action]) -> Handle {
+  spec next_cycle = (old pool).completed_cycles() + 1
+  claim fails == ((old pool).census().free == 0)
+  claim if succeeds and pool.completed_cycles() <= next_cycle { pool.has(result) }
+
+  event = pool.allocate(value)
+  for action in actions {
+    invariant pool.is_safe_through(event, next_cycle)
+
+    act(edit pool, action)
+  }
+
+  event
+}
+
+// No two events share their memory, so changing one's value in place changes nothing else.
+pub fn retuning_changes_one_value(edit pool: Pool, event: Handle, value: Int) {
+  claim pool.get(event) == if (old pool).has(event) { some(value) } else { none }
+  claim every other: Handle { other == event or pool.has_same_event(old pool, other) }
+  claim pool.as_plain() == (old pool).as_plain()
+
+  if edit pool.get(event) is some(held) { held = value }
 }
 
 // If a handle once found an event and later doesn't, then it never finds one again.

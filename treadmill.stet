@@ -248,7 +248,7 @@ pub fn Treadmill.collect(edit self, dose: Size) -> Progress {
   claim identical(@values, old @values) and @links == old @links and @roots == old @roots
   claim @completed_cycles() == (old self).completed_cycles() + Int(result.completed_cycle)
   claim @ring.stamps.generations == old @ring.stamps.generations
-  claim result.steps <= dose
+  claim result.steps <= dose, dose > 0 or identical(self, old self)
   claim @census().free == (old self).census().free + result.freed
 
   // Each root gives the same handle as before, and so does each link of an event that's still here.
@@ -453,6 +453,13 @@ internal spec fn Treadmill.most_steps_left(self) -> Int {
 spec fn Treadmill.census_total(self) -> Int {
   census = @census()
   census.free + census.unvisited + census.waiting + census.scanned
+}
+
+// Whether an event can't be freed before a given cycle ends, unless that cycle already has.
+internal spec fn Treadmill.is_safe_through(self, handle: Handle, cycle: Int) -> Bool {
+  @completed_cycles() > cycle
+    or (@has(handle)
+      and cycle <= @completed_cycles() + Int(@ring.stamps.colors.get(handle.index) == :visited))
 }
 
 // Whether a handle's object has reached its generation, so that it can't be a later event's.

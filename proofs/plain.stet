@@ -195,3 +195,26 @@ pub proof fn Collector.steps_only_free(self, steps: Int) {
     }
   }
 }
+
+// A visited object stays so for the rest of its cycle, and is in use for all of the next.
+pub proof fn Collector.visited_objects_last(self, steps: Int) {
+  spec later = @after(steps)
+  claim later.marks.colors.size == @marks.colors.size, later.cycles >= @cycles
+  claim every index in 1..min(@marks.colors.size, 1 << 32) {
+    if @marks.colors[index] == :visited {
+      (later.cycles > @cycles or later.marks.colors[index] == :visited)
+        and (later.cycles > @cycles + 1 or later.marks.colors[index] != :free)
+    }
+  }
+
+  if steps > 0 {
+    spec last = @after(steps - 1)
+    @visited_objects_last(steps - 1)
+    if last.marks.waiting.first() is some(index) {
+      shade_all_visits(
+        Marks { ..last.marks, waiting: last.marks.waiting[1..] },
+        last.links_of(index),
+      )
+    }
+  }
+}
