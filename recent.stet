@@ -21,7 +21,6 @@ pub fn Recent.size(self) -> Size { @items.size }
 pub fn Recent.add(edit self, index: u32) {
   claim @added == old @added + [index]
 
-  proof move_end(@end, 1, @items.size)
   @items[@place_of(@end)] = index
   @end +%= 1
   @added = proof_only(@added + [index])
@@ -37,11 +36,7 @@ pub fn Recent.add_all(edit self, indexes: [u32]) {
     @end +%= u32(indexes.size)
     @added = proof_only(@added + indexes)
   } else {
-    for at, index in indexes {
-      invariant @added == old @added + indexes[..at]
-
-      @add(index)
-    }
+    for index in indexes { @add(index) }
   }
 }
 
@@ -72,6 +67,4 @@ proof fn move_end(end: u32, count: u32, size: Size) {
   claim 0 <= place < size
   claim (end +% count) & (size - 1) == wrapped(place + count - size, size) by bits
   claim (end -% count) & (size - 1) == wrapped(place - count, size) by bits
-
-  prove size & (size - 1) == 0
 }

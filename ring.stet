@@ -225,9 +225,13 @@ fn relink_all(
   var next = before
   for at, index in objects {
     invariant positions.size == nodes.size, is_numbering(positions)
-    invariant are_gathered(old positions, positions, objects, at, start, end)
     invariant Gap { positions, start: end - at, end }.fits(nodes)
     invariant next == if at == 0 { before } else { objects[at - 1] }
+
+    // Those that are done have their final positions, in a gap that the ring skips.
+    invariant are_gathered(old positions, positions, objects, at, start, end)
+
+    // They're already linked to one another.
     invariant is_chain(nodes, objects, at, before)
 
     if objects.get(at + 2 * lookahead) is some(later) { nodes.prefetch(later) }

@@ -134,7 +134,6 @@ pub inline fn Stamps.is_ahead_of(self, first: u32, second: u32) -> Bool {
   proof {
     read_color(self, first)
     read_color(self, second)
-    ahead_bits(@words[first], @words[second], @key, @unvisited_bit)
   }
 
   ~(Int(@words[first]) ^ @key) & (Int(@words[second]) ^ @key) & @unvisited_bit != 0
@@ -164,7 +163,6 @@ pub fn Stamps.visit_all(edit self, edit objects: [u32]) -> Size {
   for at in 0..objects.size {
     invariant 0 <= count <= at,
       every later in at..objects.size { objects[later] == (old objects)[later] }
-    invariant are_in_use(@colors, old objects)
     invariant Marks { colors: @colors, waiting: objects[..count] }
       == Marks { colors: old @colors, waiting: [] }.shade_all((old objects)[..at])
 
@@ -252,6 +250,7 @@ pub fn Stamps.next_cycle(edit self) {
   if first >= @words.size { return }
 
   for index in first..min(first + refresh_size, @words.size) {
+    // Without this the proof takes a long search, which each importer would have to repeat.
     invariant @dates.size == @words.size
     invariant every other in 0..@words.size {
       is_stamp(@words[other], @overflow[other], @color_mask, @dates[other], @generations[other])

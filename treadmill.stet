@@ -395,8 +395,10 @@ fn gather_links<n>(
   claim targets == targets_of(lists, batch)
 
   for at, index in batch {
+    // An importer proves this for its own n, so it isn't left for the prover to find.
     invariant targets[..at * n] == targets_of(lists, batch[..at])
 
+    // An object's links are side by side.
     prove links[Int(index) * n..Int(index) * n + n] == lists[index]
     targets[at * n..at * n + n].copy_from(links[Int(index) * n..Int(index) * n + n])
   }

@@ -78,17 +78,12 @@ internal proof fn cut_off_is_doomed(pool: Pool, events: [Handle]) {
   claim pool.has_doomed(events, pool.completed_cycles())
 
   spec group = objects_of(pool.ring.stamps.generations, events)
-  prove every slot, root in pool.roots { not is_among(group, root) } by {
-    prove pool.root(slot) == pool.handle_of(root)
-  }
-
   prove every index in 1..group.size {
     if not group[index] and is_in_use(pool.ring.stamps.colors, index) {
       every target in pool.link_lists[index] { not is_among(group, target) }
     }
   } by {
     if pool.handle_of(u32(index)) is some(source) {
-      prove pool.has(source) and not events.has(source)
       prove every slot in 0..2 {
         pool.link(source, slot) == pool.handle_of(pool.link_lists[index][slot])
       }

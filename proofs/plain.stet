@@ -64,11 +64,8 @@ proof fn Collector.step_is_sound(self) {
   require @is_sound()
   claim @step().is_sound()
 
-  if @roots_scanned < @roots.size {
-    prove @step().is_sound()
-  } else if @marks.waiting.size > 0 {
+  if @roots_scanned == @roots.size and @marks.waiting.size > 0 {
     shade_all_visits(Marks { ..@marks, waiting: @marks.waiting[1..] }, @links_of(@marks.waiting[0]))
-    prove @step().is_sound()
   }
 }
 
@@ -123,9 +120,6 @@ pub proof fn Collector.object_batch(self, count: Int) {
     shade_all_adds(Marks { ..@marks, waiting: @marks.waiting[count - 1..] }, earlier)
     shade_all_adds(rest, earlier)
     shade_all_joins(rest, earlier, @links_of(@marks.waiting[count - 1]))
-    spec marks = @after(count - 1).marks
-    prove marks.waiting[0] == @marks.waiting[count - 1]
-    prove Marks { ..marks, waiting: marks.waiting[1..] } == rest.shade_all(earlier)
   }
 }
 
@@ -151,17 +145,6 @@ pub proof fn Collector.new_link_is_sound(self, source: u32, slot: Int, target: u
   require @is_sound(), is_in_use(@marks.colors, source), is_in_use(@marks.colors, target)
   require 0 <= slot < @links[source].size
   claim @with_link(source, slot, target).is_sound()
-}
-
-pub proof fn Collector.references_are_in_use(self) {
-  require @is_sound()
-  claim @links.size == @marks.colors.size,
-    is_in_use(@marks.colors, 0),
-    0 <= @roots_scanned <= @roots.size
-  claim are_in_use(@marks.colors, @roots)
-  claim every index in 1..@links.size {
-    @marks.colors[index] == :free or are_in_use(@marks.colors, @links[index])
-  }
 }
 
 pub proof fn shading_frees_nothing(marks: Marks, objects: [u32]) {

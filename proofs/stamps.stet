@@ -104,8 +104,6 @@ proof fn tagged(low: u32, mask: u32) {
   require is_mask(mask)
   claim tag_of(mask) + low < 0, u32.wrap(tag_of(mask) + low) == low
   claim is_generation(tag_of(mask) + low) == (low < is_full and low & mask == 0)
-
-  prove ~u32.wrap((tag_of(mask) + low) >> 32) == mask
 }
 
 proof fn low_bits(word: u32, color: u32, bit: u32, mask: u32) {
@@ -119,12 +117,6 @@ proof fn low_bits(word: u32, color: u32, bit: u32, mask: u32) {
   }
 
   claim if low == is_full { is_live }
-}
-
-proof fn ahead_bits(first: u32, second: u32, key: Int, bit: Int) {
-  require Int.min_value() <= key < 0, 0 < bit < is_full, bit & (bit - 1) == 0
-  claim (~(Int(first) ^ key) & (Int(second) ^ key) & bit != 0)
-    == ((Int(first) ^ key) & bit == 0 and (Int(second) ^ key) & bit != 0)
 }
 
 proof fn decode_bits(word: u32, key: Int, bit: Int, mask: u32) {
@@ -214,7 +206,6 @@ proof fn refresh_stamp(
   colors_differ(date, cycle, mask)
   colors_differ(date, cycle - 1, mask)
   decode_bits(word, key, bit, mask)
-  next_color(cycle - 2, mask)
   recolor_bits(word, color_of(cycle - 2, mask), mask)
 }
 
@@ -229,7 +220,6 @@ proof fn read_stamp(stamps: Stamps, index: u32) {
   claim word < is_full or word & ~mask == is_full
   claim stamps.generations[index] == generation_of(word, stamps.overflow[index], mask)
 
-  prove is_mask(mask)
   prove 0 <= stamps.cycle - stamps.dates[index] <= mask
   colors_differ(stamps.dates[index], stamps.cycle, mask)
   colors_differ(stamps.dates[index], stamps.cycle - 1, mask)
@@ -242,7 +232,6 @@ proof fn read_color(stamps: Stamps, index: u32) {
   claim is_layout(stamps.key, stamps.unvisited_bit, stamps.color_mask)
 
   read_stamp(stamps, index)
-  decode_bits(stamps.words[index], stamps.key, stamps.unvisited_bit, stamps.color_mask)
 }
 
 proof fn read_generation(stamps: Stamps, index: u32) {
@@ -258,7 +247,6 @@ proof fn read_generation(stamps: Stamps, index: u32) {
 
   claim is_generation(stamps.generations[index])
 
-  read_stamp(stamps, index)
   decode_bits(word, stamps.key, stamps.unvisited_bit, stamps.color_mask)
 }
 
@@ -305,6 +293,5 @@ proof fn reuse_stamp(stamps: Stamps, index: u32) {
   claim is_stamp(next, overflow, mask, stamps.cycle, generation_of(next, overflow, mask))
   claim generation_of(next, overflow, mask) > stamps.generations[index]
 
-  read_stamp(stamps, index)
   count_bits(word, color, mask)
 }
