@@ -4,7 +4,7 @@ An incremental garbage collector for a synthesiser's note events, as a Stet pack
 It's a Baker treadmill. Every object sits on one circular list, in a free, unvisited, waiting or scanned stretch. Recoloring an object relinks it and never moves it, and the end of a cycle frees all the garbage at once by shifting boundaries.
 
 ## Using it
-Add the package with `stet add DIR synth/treadmill`, where DIR is this folder.
+Add the package with `stet add DIR synth/treadmill`, where DIR is this folder. Your first `stet prove` or release then repeats some of the package's proofs for your own type of pool, which takes about 20 seconds.
 
 ```stet
 import synth/treadmill { Treadmill }
@@ -41,6 +41,7 @@ fn main() {
 
 - **Only roots and links keep an event.** A handle in a variable, or inside an event's value, doesn't. So link a new event from a root before the next `collect`. The barrier is built into `set_root` and `set_link`, and you can call them at any point in a cycle.
 - **A stale handle is harmless.** Once its event is reclaimed, `get` returns none, and the calls on roots and links fail with `Reclaimed`. But nothing ties a handle to its pool, so don't use it with another.
+- You can compare handles with `==`, and use them as a Map's keys.
 - A value can be of any type that owns no memory. A slot that's out of range is a bug in the caller, and panics.
 
 demo/main.stet is a short live-coding session that draws the ring after each block. Build it with `stet build demo/main.stet -o tmp/demo`, and run `tmp/demo`.
@@ -61,18 +62,34 @@ The collector scans in batches, so that its cache misses overlap. It's fastest w
 Each object counts how often it's been reused, so that a stale handle finds nothing. That count outgrows its 32-bit stamp after tens of billions of events in a large pool, which is 12 days of sound at 48,000 events a second in the benchmark's, or after 8 million reuses of an object in a small one. Every answer stays the same, but the pool then touches another 8 bytes for each event, which were reserved when it was made, and the benchmark takes about a third longer.
 
 ## What's proved
-These are proved for the calls that return, on a pool of Ints with two links. The first four are also proved for the benchmarks' pools.
-- Allocation fails exactly when the census shows no free events, and then changes nothing. Otherwise its handle finds the value that it was given.
-- `set_root` and `set_link` fail exactly when given a handle that `has` rejects, and then change nothing.
-- `collect` never changes an event's value, a link, a root, or the count of reuses that an event's handle is made from. Which events it frees is only tested.
-- A `collect` that doesn't complete a cycle advances the count of scanned roots and events by exactly its dose, and none reports more steps than its dose.
-- Once a pool is made, no call allocates or frees heap memory, or loops forever.
+These hold for a pool of Ints with two links, of any capacity and with any number of roots, whatever you've done to it so far. The names are those of the claims' functions in proved.stet.
+- **Nothing reachable is reclaimed or altered.** After a `collect`, every path from a root leads to the same event as before, with the same value (`reachable_events_survive`). Each root, and each link of an event that's still there, returns the same handle.
+- **Every object is on the ring exactly once,** in the stretch that its color says (`has_each_object_once`, in ring.stet).
+- **Garbage is free within two completed cycles.** That's proved for any group of events that nothing else refers to, such as all that are unreachable, as long as you store none of them again (`garbage_is_freed`).
+- **Cycles do complete.** However you edit the pool, a cycle ends once your doses add up to more than the roots and the events that were still to be scanned (`cycles_complete`).
+- **A stale handle never finds anything again,** however often its object is reused (`stale_handles_stay_stale`). That covers the stamps' colors repeating and their counts filling up.
+- A new event outlives the cycle in which it was made (`new_events_outlive_their_cycle`).
+- Changing a value through `get` changes no other value, link or root (`retuning_changes_one_value`).
+- No call panics, unless its slot is out of range, memory runs out, or a count of cycles or reuses reaches 2^63 (`nothing_panics`).
+- Once a pool is made, no call allocates or frees heap memory, or loops forever (`audio_block`).
+
+Each call has its own claims too, in treadmill.stet. Those are also proved for the calls that the demo and the benchmarks make, on pools with other values and with one, two or eight links.
+- `allocate` fails exactly when the census shows no free events, and then changes nothing. Otherwise it takes an object that no event was using, and its handle finds the value that it was given and no links. Every other event, link and root stays as it was.
+- `set_root` and `set_link` fail exactly when given a handle that `has` rejects, and then change nothing. Otherwise they store the target, and every value and every other root and link stays as it was.
+- `root` and `link` never return a stale handle.
+- `collect` takes exactly the steps of the plain collector in plain.stet, which scans one root or event at a time, so batches make no difference. It takes as many as its dose, or stops at the one that completes the cycle. A dose of 0 changes nothing.
+- The census adds up to the capacity. Its free count only falls by one for each allocation, and only rises by the `freed` that `collect` reports.
+
+### Where the proofs stop
+- A pool of any other type or number of links runs the same generic code, but isn't covered.
+- A dose is counted in steps. The time that a step takes is only measured, under Speed.
+- Nothing says what a handle from another pool finds, beyond that it's an event in use or nothing.
 
 ## What's only tested
-- Nothing reachable is reclaimed, garbage is free within two completed cycles unless you store it again, and a stale handle finds nothing. These are compared with a plain graph after each of many generated actions. The first is also checked in every state that two tiny pools can reach (three events with one link, and two with two), as is that two undisturbed cycles free all the garbage.
-- Every object is on the ring exactly once, in the stretch that the census says. The ring is compared with four plain lists, and walked in each of those states.
-- Scanning in batches gives the same answers as scanning one event at a time. Each `collect` and census is compared with a plain collector's, on generated graphs and a live-coding session, and test/live_coding.sh pins the answers at full size.
-- A stale handle still finds nothing after the stamps' colors have repeated or their counts have filled up. The stamps are compared with plain numbers.
 - The rule for choosing a size, on generated queues and in the benchmarks.
+- What a program that imports the package can do. test/importer.sh builds the example above with no warnings, and proves and runs programs with 0, 1 and 9 links. It also checks that such a program can't forge a handle, go round the barrier or store a value that owns memory.
 
-Indexes and counts are checked at run time, so a bug in the ring would panic and not read outside the pool.
+The proved rules are tested as well, in case a claim says the wrong thing. The tests compare the pool with a plain graph and a plain collector after generated actions, try every state of two tiny pools, and pin the benchmarks' answers at full size.
+
+## What's checked at run time
+A slot's range is checked on each call, unless the compiler can see that it's right. A build also keeps some checks on the pool's own indexes and counts, so in a pool that the proofs don't cover, a bug would panic and not read outside the pool.
