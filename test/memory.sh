@@ -1,0 +1,6 @@
+#!/bin/sh
+# Checks that a pool has all its memory before the first audio block.
+set -e
+mkdir -p tmp
+stet build bench/memory.stet -o tmp/memory
+tmp/memory
