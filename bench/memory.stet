@@ -1,7 +1,10 @@
 // Checks that a pool takes its memory from the system when it's made. Memory that's only reserved
 // is paid for by a page fault at its first use, which would be on the audio thread.
+//
+// The system only reports a process's peak, so each run makes the one check that it's asked for.
 import unix { Process }
 import ../stamps { Stamps }
+import ../treadmill { Treadmill }
 
 const megabyte = 1 << 20
 
@@ -9,6 +12,25 @@ const megabyte = 1 << 20
 fn memory_taken() -> Int {
   :ok(_, _, bytes) = Process.resource_usage() else panic("the system doesn't report memory")
   bytes
+}
+
+// A copy has to write every byte that a pool owns. So if making the pool took less than copying it
+// does, then some part of it was only reserved, however late that part is first used.
+fn check_new_pool() {
+  // The system may give memory in pages of 2 MB. At this size, the buffer of recent indexes has 8.
+  size = 1 << 23
+  rounding = 6 * megabyte
+
+  start = memory_taken()
+  var pool = Treadmill<Int, 2>.new(size, size, 0)
+  made = memory_taken() - start
+  var twin = copy pool
+  copied = memory_taken() - start - made
+
+  Console.print("a new pool took {made / megabyte} MB, and its copy {copied / megabyte} MB")
+  if pool.allocate(60) != twin.allocate(60) { panic("the copy differs") }
+  if copied < 16 * size { panic("the copy's values and links weren't measured") }
+  if made < copied - rounding { panic("a new pool left some of its memory for later") }
 }
 
 // Reuses objects from all over a large pool until their counts have outgrown their stamps. Through
@@ -27,4 +49,10 @@ fn check_full_stamps() {
   if late >= megabyte { panic("full stamps took memory from the system") }
 }
 
-fn main() { check_full_stamps() }
+fn main() {
+  match Env.args() {
+    ["new-pool"] => check_new_pool()
+    ["full-stamps"] => check_full_stamps()
+    else => panic("name one check: new-pool or full-stamps")
+  }
+}

@@ -3,4 +3,5 @@
 set -e
 mkdir -p tmp
 stet build bench/memory.stet -o tmp/memory
-tmp/memory
+tmp/memory new-pool
+tmp/memory full-stamps
