@@ -12,8 +12,8 @@
 3. Every object sits on the ring exactly once, in one of the four stretches.
 4. An event that I've let go of is free within two completed cycles, even if it's part of a loop.
 5. If the pool is dry, allocation tells me so and changes nothing.
-6. The collector never does more work than the dose that I grant, and nothing uses the heap once
-   the pool is made, so I never hear a click.
+6. The collector never does more work than the dose that I grant, and nothing uses the heap or
+   takes memory from the system once the pool is made, so I never hear a click.
 7. A handle to a reclaimed event finds nothing, and never the event that took its place.
 
 ## Other rules

@@ -52,14 +52,14 @@ Suppose that at most `reachable` events are reachable at any `collect`, that you
     blocks_per_cycle = (root_count + reachable + 1) / dose, rounded up
     capacity         = reachable + 2 * per_block * blocks_per_cycle
 
-An event takes 12 bytes, plus 4 for each link, plus its value. The collector's buffers add up to one byte for each event, and up to 16 KB more.
+An event takes 20 bytes, plus 4 for each link, plus its value. A root takes 4. The collector's buffers add up to one byte for each event, and up to 16 KB more. `new` writes to all of that memory, so that no later call has to wait for the system to supply it.
 
 ## Speed
-bench/live_coding.stet passes 50 million notes through a pool of 100,000, while 60,000 stay reachable in loops and queues that are edited at random. On a shared Xeon virtual machine that takes about 4 seconds and 3 MB, and over half of that time is the host's edits. A dose of 1,024 steps typically takes 9 µs, and one in a thousand takes over 25 µs. When the machine is busy it takes twice as long, and those slowest doses take over 100 µs. bench/main.stet is a similar load with larger values, and bench/unusual.stet has tiny pools, a long chain and a dense graph.
+bench/live_coding.stet passes 50 million notes through a pool of 100,000, while 60,000 stay reachable in loops and queues that are edited at random. On a shared Xeon virtual machine that takes about 4 seconds and 4 MB, and over half of that time is the host's edits. A dose of 1,024 steps typically takes 9 µs, and one in a thousand takes over 25 µs. When the machine is busy it takes twice as long, and those slowest doses take over 100 µs. bench/main.stet is a similar load with larger values, and bench/unusual.stet has tiny pools, a long chain and a dense graph.
 
 The collector scans in batches, so that its cache misses overlap. It's fastest with a dose of hundreds of steps and many voices. With a small dose, or a single chain, it scans one event at a time.
 
-Each object counts how often it's been reused, so that a stale handle finds nothing. That count outgrows its 32-bit stamp after tens of billions of events in a large pool, which is 12 days of sound at 48,000 events a second in the benchmark's, or after 8 million reuses of an object in a small one. Every answer stays the same, but the pool then touches another 8 bytes for each event, which were reserved when it was made, and the benchmark takes about a third longer.
+Each object counts how often it's been reused, so that a stale handle finds nothing. That count outgrows its 32-bit stamp after tens of billions of events in a large pool, which is 12 days of sound at 48,000 events a second in the benchmark's, or after 8 million reuses of an object in a small one. Every answer stays the same, but the pool then uses 8 bytes of each event that were idle, and the benchmark takes about a third longer.
 
 ## What's proved
 These hold for a pool of Ints with two links, of any capacity and with any number of roots, whatever you've done to it so far. The names are those of the claims' functions in proved.stet.
@@ -87,6 +87,7 @@ Each call has its own claims too, in treadmill.stet. Those are also proved for t
 
 ## What's only tested
 - The rule for choosing a size, on generated queues and in the benchmarks.
+- That a pool has all its memory once it's made, even when its stamps fill up (test/memory.sh).
 - What a program that imports the package can do. test/importer.sh builds the example above with no warnings, and proves and runs programs with 0, 1 and 9 links. It also checks that such a program can't forge a handle, go round the barrier or store a value that owns memory.
 
 The proved rules are tested as well, in case a claim says the wrong thing. The tests compare the pool with a plain graph and a plain collector after generated actions, try every state of two tiny pools, and pin the benchmarks' answers at full size.

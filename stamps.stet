@@ -14,7 +14,7 @@ import ./plain { Color, Marks, are_in_use, is_in_use }
 
 pub type Stamps {
   words: List<u32>,
-  // These stay zero for billions of events, and until then the system gives them no memory.
+  // These stay zero, and out of the cache, until a stamp is full.
   overflow: List<Count>,
   color_mask: Mask,
   // The low half is this cycle's color. The high half is the mask's complement, so it's negative,
@@ -82,9 +82,11 @@ fn with_color_bits(count: Size, color_bits: Int) -> Stamps {
 
   color_mask = u32((1 << color_bits) - 1)
   proof first_stamp(color_bits, color_mask)
+
+  // `List.filled` would leave zeros unwritten, and cause page faults on the audio thread.
   Stamps {
     words: List.filled(count, color_of(-2, color_mask)),
-    overflow: List.filled(count, 0),
+    overflow: List.filled_by(count, _ => 0),
     color_mask,
     key: ~Int(color_mask) << 32,
     unvisited_bit: color_of(-1, color_mask),

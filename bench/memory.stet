@@ -28,7 +28,10 @@ fn check_new_pool() {
   copied = memory_taken() - start - made
 
   Console.print("a new pool took {made / megabyte} MB, and its copy {copied / megabyte} MB")
-  if pool.allocate(60) != twin.allocate(60) { panic("the copy differs") }
+  if (pool.allocate(60), pool.collect(8)) != (twin.allocate(60), twin.collect(8)) {
+    panic("the copy differs")
+  }
+
   if copied < 16 * size { panic("the copy's values and links weren't measured") }
   if made < copied - rounding { panic("a new pool left some of its memory for later") }
 }
