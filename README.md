@@ -82,11 +82,12 @@ Each call has its own claims too, in treadmill.stet. Those are also proved for t
 
 ### Where the proofs stop
 - A pool of any other type or number of links runs the same generic code, but isn't covered.
-- A dose is counted in steps. The time that a step takes is only measured, under Speed.
+- A dose is counted in steps. The time that a step takes is only tested and measured.
 - Nothing says what a handle from another pool finds, beyond that it's an event in use or nothing.
 
 ## What's only tested
 - The rule for choosing a size, on generated queues and in the benchmarks.
+- That small doses and edits stay short however large the pool is. test/pauses.sh times every block while a pool of four million fills up, runs dry and is freed.
 - That a pool has all its memory once it's made, even when its stamps fill up (test/memory.sh).
 - What a program that imports the package can do. test/importer.sh builds the example above with no warnings, and proves and runs programs with 0, 1 and 9 links. It also checks that such a program can't forge a handle, go round the barrier or store a value that owns memory.
 
