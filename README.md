@@ -70,7 +70,7 @@ These hold for a pool of Ints with two links, of any capacity and with any numbe
 - **A stale handle never finds anything again,** however often its object is reused (`stale_handles_stay_stale`). That covers the stamps' colors repeating and their counts filling up.
 - A new event outlives the cycle in which it was made (`new_events_outlive_their_cycle`).
 - Changing a value through `get` changes no other value, link or root (`retuning_changes_one_value`).
-- No call panics, unless its slot is out of range, memory runs out, or a count of cycles or reuses reaches 2^63 (`nothing_panics`).
+- No call panics, unless its slot is out of range, memory runs out, or a count of cycles or reuses reaches 2^63 (`nothing_panics`, and `counts_last_until_their_limit` in proofs/stamps.stet).
 - Once a pool is made, no call allocates or frees heap memory, or loops forever (`audio_block`).
 
 Each call has its own claims too, in treadmill.stet. Those are also proved for the calls that the demo and the benchmarks make, on pools with other values and with one, two or eight links.

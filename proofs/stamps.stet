@@ -58,6 +58,15 @@ spec fn since_turn(index: Int, turn: Int, mask: u32) -> Int {
   if own <= turn { turn - own } else { turn - own + (Int(mask) + 1) / 2 }
 }
 
+// `nothing_panics` lets off every panic in `counted`, so this says that it has only the one.
+pub fn counts_last_until_their_limit(count: Count) -> Count {
+  require count < (1 << 63) - 1
+  claim never panics
+  claim result == count + 1
+
+  counted(count)
+}
+
 // These lemmas are about cycles and their colors.
 
 proof fn colors_differ(first: Int, second: Int, mask: u32) {
