@@ -16,6 +16,14 @@ test "an event holds its value, which can be changed in place" {
   expect pool.get(low) == 55 and pool.get(high) == 72
 }
 
+test "an event whose value is none can be told from one that's been reclaimed" {
+  var pool = Treadmill<Int?, 0>.new(1, 0, 60)
+  rest = pool.allocate(none)
+  expect pool.get(rest) is some(none)
+  for _ in 0..2 { _ = pool.collect(1) }
+  expect pool.get(rest) is none
+}
+
 test "roots and links start empty, and hold what they're given" {
   var pool = Pool.new(2, 2, 0)
   first = pool.allocate(60)

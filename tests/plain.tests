@@ -167,6 +167,15 @@ test "so do those with no links, one link or many" (seed: u32) {
   random_session(edit dense, seed)
 }
 
+// With more than 256 links, events aren't scanned in batches. With more than 2,048, nor are roots.
+test "so do those with as many links as a batch can hold, and more" {
+  set_time_limit(120s)
+  var batched = Pair<256>.new(20, 12), single = Pair<257>.new(20, 12), huge = Pair<2049>.new(10, 12)
+  random_session(edit batched, 1)
+  random_session(edit single, 2)
+  random_session(edit huge, 3)
+}
+
 test "so does a graph with thousands of events waiting at once" {
   set_time_limit(120s)
   var pair = Pair<2>.new(3000, 1500)
