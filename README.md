@@ -47,7 +47,7 @@ fn main() {
 demo/main.stet is a short live-coding session that draws the ring after each block. Build it with `stet build demo/main.stet -o tmp/demo`, and run `tmp/demo`.
 
 ## Choosing a size and a dose
-Suppose that at most `reachable` events are reachable at any `collect`, that you allocate at most `per_block` between calls, and that you don't store an event again once a `collect` has run while it was unreachable. Then a pool of this capacity never runs dry:
+Suppose that at most `reachable` events are reachable at any `collect`, that you allocate at most `per_block` between calls and `reachable + per_block` before the first, and that you don't store an event again once a `collect` has run while it was unreachable. Then a pool of this capacity never runs dry:
 
     blocks_per_cycle = (root_count + reachable + 1) / dose, rounded up
     capacity         = reachable + 2 * per_block * blocks_per_cycle
@@ -86,7 +86,7 @@ Each call has its own claims too, in treadmill.stet. Those are also proved for t
 - Nothing says what a handle from another pool finds, beyond that it's an event in use or nothing.
 
 ## What's only tested
-- The rule for choosing a size, on generated queues and in the benchmarks.
+- The rule for choosing a size, on generated queues and trees, and in the benchmarks.
 - That small doses and edits stay short however large the pool is. test/pauses.sh times every block while a pool of four million fills up, runs dry and is freed.
 - That a pool has all its memory once it's made, even when its stamps fill up (test/memory.sh).
 - What a program that imports the package can do. test/importer.sh builds the example above with no warnings, and proves and runs programs with 0, 1 and 9 links. It also checks that such a program can't forge a handle, go round the barrier or store a value that owns memory.
