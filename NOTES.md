@@ -4,7 +4,14 @@
 - Is an event still garbage if the host keeps its handle and stores it again? SPEC.md doesn't say.
   Here it isn't: storing an event in a root or a link counts as using it, and all that it leads to,
   so their two cycles start again. That holds even if the event that it's stored in is unreachable,
-  since the barrier can't know that.
+  since the barrier can't know that. So a host that links an event from a new one in every cycle
+  keeps it for good, though no root ever leads to either. The alternative is to forbid storing an
+  unreachable event, but the pool couldn't check that, and a host's slip would leave a dangling
+  link.
+- Should a pool refuse another pool's handles? SPEC.md has only one pool. Here it doesn't, so if a
+  host starts afresh with a new pool, its old handles can read, change and link unrelated new
+  events. The alternative is for `new` to take an id that each handle carries and each call
+  compares.
 
 ## Rules that must always hold
 1. An event that I can reach from a root is never reclaimed, however I change references mid-cycle.

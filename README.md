@@ -40,7 +40,7 @@ fn main() {
 | `census()`, `completed_cycles()`, `root_count()` | Return each stretch's length, the number of cycles so far, and the number of roots. |
 
 - **Only roots and links keep an event.** A handle in a variable, or inside an event's value, doesn't. So link a new event from a root before the next `collect`. The barrier is built into `set_root` and `set_link`, and you can call them at any point in a cycle.
-- **A stale handle is harmless.** Once its event is reclaimed, `get` returns none, and the calls on roots and links fail with `Reclaimed`. But nothing ties a handle to its pool, so don't use it with another.
+- **A stale handle is harmless.** Once its event is reclaimed, `get` returns none, and the calls on roots and links fail with `Reclaimed`. But nothing ties a handle to its pool, and in another it can find an unrelated event. So if you replace a pool, drop its handles too.
 - You can compare handles with `==`, and use them as a Map's keys.
 - A value can be of any type that owns no memory. A slot that's out of range is a bug in the caller, and panics.
 
@@ -59,7 +59,7 @@ bench/live_coding.stet passes 50 million notes through a pool of 100,000, while 
 
 The collector scans in batches, so that its cache misses overlap. It's fastest with a dose of hundreds of steps and many voices. With a small dose, or a single chain, it scans one event at a time.
 
-Each object counts how often it's been reused, so that a stale handle finds nothing. That count outgrows its 32-bit stamp after tens of billions of events in a large pool, which is 12 days of sound at 48,000 events a second in the benchmark's, or after 8 million reuses of an object in a small one. Every answer stays the same, but the pool then uses 8 bytes of each event that were idle, and the benchmark takes about a third longer.
+Each object counts how often it's been reused, so that a stale handle finds nothing. That count outgrows its 32-bit stamp after 8 million reuses in a small pool, half a million in the benchmark's, and fewer in a larger one. If all of a large pool's objects take turns, that's tens of billions of events, or 12 days of sound at 48,000 events a second in the benchmark's. It comes sooner if most of them are held for good. Every answer stays the same, but the pool then uses 8 bytes of each event that were idle, and the benchmark takes about a third longer.
 
 ## What's proved
 These hold for a pool of Ints with two links, of any capacity and with any number of roots, whatever you've done to it so far. The names are those of the claims' functions in proved.stet.
