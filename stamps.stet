@@ -196,6 +196,15 @@ pub inline fn Stamps.generation(self, index: u32) -> Int {
   @overflow[index]
 }
 
+// The same number, but a free object has one too: that of its last use. It takes a little longer.
+pub fn Stamps.last_generation(self, index: u32) -> Int {
+  require index < @size()
+  claim result == @generations[index], is_generation(result)
+
+  word = @words[index]
+  if word < is_full { (@key | word) & ~Int(@color_mask) } else { @overflow[index] }
+}
+
 // Whether there's such an object, and it's in use in that generation.
 pub inline fn Stamps.has(self, index: u32, generation: Int) -> Bool {
   claim if is_generation(generation) {

@@ -44,6 +44,7 @@ test "stamps agree with plain numbers that never run out" (steps: List<Step>) {
         expect stamps.is_unvisited(index) == (visited_in[index] < stamps.cycle)
       }
 
+      if generations[index].last() is some(last) { expect stamps.last_generation(index) == last }
       for at, generation in generations[index] {
         expect stamps.has(index, generation) == (is_in_use and at == generations[index].size - 1)
       }
