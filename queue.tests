@@ -1,3 +1,7 @@
+pub fn are_same_queues<T: Plain + Equal>(a: Queue<T>, b: Queue<T>) -> Bool {
+  (a.slots, a.first, a.count) == (b.slots, b.first, b.count)
+}
+
 type Step = push(Int) | pop
 
 test "a queue agrees with a Deque" (steps: List<Step>) {

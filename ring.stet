@@ -114,6 +114,11 @@ pub fn Ring.census(self) -> Census {
   Census { free: @free, unvisited: @unvisited, waiting: @waiting, scanned }
 }
 
+// The object that `acquire` would return.
+pub fn Ring.next_free(self) -> u32? {
+  if @free == 0 { none } else { @first_free }
+}
+
 // Makes the first free object the last scanned one, and returns it.
 pub inline fn Ring.acquire(edit self) -> u32? {
   claim (result is none) == (old @free == 0)

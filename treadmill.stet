@@ -4,6 +4,10 @@
 // The collector only runs inside `collect`. Between calls, an insertion barrier (Dijkstra's) keeps
 // one rule true: nothing that the collector has already scanned refers to an unvisited event. So
 // when no root is left to scan and no event is waiting, all that's still unvisited is garbage.
+//
+// A cycle's end frees watched events like any others, without looking at them. The next cycle
+// begins by checking each watch, and posts a notice if its event has gone. Until then the value is
+// still in the free object, so `allocate` posts the notice itself if it gets there first.
 
 pub module
 
@@ -12,8 +16,10 @@ part proofs/garbage
 import ./plain {
   Collector, Marks, are_in_use, is_in_use, shade_all_visits, shading_frees_nothing, targets_of,
 }
+import ./queue { Queue }
 import ./ring { Ring, no_object }
 import ./stamps { is_generation }
+import ./watches { Watches }
 
 pub type Capacity = ring.Capacity
 pub type Census = ring.Census
@@ -40,6 +46,9 @@ pub type Treadmill<T: Plain, link_count> {
   // These are scratch space for a batch of waiting events, and for those that they lead to.
   batch: List<u32>,
   targets: List<u32>,
+  // A watch stays on its object until it's cancelled, or becomes a notice that's ready to be taken.
+  watches: Watches,
+  notices: Queue<Notice<T>>,
   // The links again, with a list for each object.
   link_lists: ProofOnly<List<List<u32>>>,
 } where values.size == ring.stamps.size(), links.size == values.size * link_count
@@ -85,15 +94,31 @@ Reclaimed is Shown {
   fn text(self) -> Text { "the event has been reclaimed" }
 }
 
+// All of the pool's room for watches is taken up, by watches or by their untaken notices.
+pub data NoRoom {}
+
+NoRoom is Shown {
+  fn text(self) -> Text { "the pool has no room for another watch" }
+}
+
+// A watched event has been reclaimed. This has its handle, now stale, and the value it last held.
+pub data Notice<T: Plain> { handle: Handle, value: T }
+
 // Makes a pool of free events and empty roots. This is the only call that uses the heap. The blank
 // value fills the memory of events that haven't been used yet, and is never returned.
-pub fn Treadmill.new(capacity: Capacity, root_count: Size, blank: T) -> Treadmill<T, link_count> {
+pub fn Treadmill.new(
+  capacity: Capacity,
+  root_count: Size,
+  blank: T,
+  watch_room: Size = 0,
+) -> Treadmill<T, link_count> {
   claim result.census() == Census { free: capacity, unvisited: 0, waiting: 0, scanned: 0 }
   claim result.root_count() == root_count, result.completed_cycles() == 0
   claim every slot in 0..root_count { result.root(slot) is none }
   claim every handle: Handle { not result.has(handle) }
 
   batch_size = min(capacity, max_targets / max(link_count, 1))
+  blank_notice = Notice { handle: Handle { index: 1, generation: 0 }, value: blank }
 
   // `List.filled` can leave zeros unwritten, and their first use would then be a page fault on the
   // audio thread.
@@ -104,6 +129,8 @@ pub fn Treadmill.new(capacity: Capacity, root_count: Size, blank: T) -> Treadmil
     roots: List.filled_by(root_count, _ => no_event),
     batch: List.filled_by(batch_size, _ => no_event),
     targets: List.filled_by(batch_size * link_count, _ => no_event),
+    watches: Watches.new(if watch_room > 0 { capacity + 2 } else { 0 }),
+    notices: Queue<Notice<T>>.new(watch_room, blank_notice),
     link_lists: proof_only(range_list(0, capacity + 2).map(_ => no_links(link_count))),
   }
 }
@@ -143,6 +170,8 @@ pub inline fn Treadmill.allocate(edit self, value: T) -> Handle fails PoolDry {
       and @ring.stamps.generations
         == (old @ring.stamps.generations).with_item_at(result.index, result.generation)
   }
+
+  if @watches.unchecked > 0 { @check_next_free() }
 
   spec before = @as_plain()
   index = @ring.acquire() else fail PoolDry {}
@@ -241,9 +270,32 @@ pub inline fn Treadmill.set_link(edit self, source: Handle, slot: Size, target: 
   @link_lists = proof_only(@link_lists.with_item_at(from, @link_lists[from].with_item_at(slot, to)))
 }
 
-// Does at most `dose` steps of work. A step scans one root, scans one event's links, or completes
-// the cycle, and takes the same time however large the pool is. The call ends early if it completes
-// the cycle, so that a large dose isn't spent on scanning the same events again.
+// Asks for a notice once an event is reclaimed, unless it's watched already. That doesn't keep it.
+pub fn Treadmill.watch(edit self, event: Handle) fails Reclaimed | NoRoom {
+  index = @index_of(event)
+  if @watches.has(index) { return }
+  if @room_left() == 0 { fail NoRoom {} }
+
+  @watches.add(index)
+}
+
+// Ends an event's watch, if it has one. Once it's reclaimed that's too late, and the notice is due.
+pub fn Treadmill.cancel_watch(edit self, event: Handle) fails Reclaimed {
+  index = @index_of(event)
+  if @watches.has(index) { @watches.remove(index) }
+}
+
+// Returns the next notice, or none if none is ready. One is ready by the end of the cycle after the
+// one that reclaimed its event, and those from earlier cycles come first.
+pub fn Treadmill.take_notice(edit self) -> Notice<T>? { @notices.pop() }
+
+// How many more events can be watched. A watch takes up room until it's cancelled or its notice is
+// taken.
+pub fn Treadmill.room_left(self) -> Size { @notices.capacity() - @notices.count - @watches.count }
+
+// Does at most `dose` steps of work. A step checks one watch, scans one root, scans one event's
+// links, or completes the cycle, and takes the same time however large the pool is. The call ends
+// early if it completes the cycle, so that a large dose isn't spent on the same events again.
 pub fn Treadmill.collect(edit self, dose: Size) -> Progress {
   claim identical(@values, old @values) and @links == old @links and @roots == old @roots
   claim @completed_cycles() == (old self).completed_cycles() + Int(result.completed_cycle)
@@ -276,6 +328,7 @@ pub fn Treadmill.collect(edit self, dose: Size) -> Progress {
   }
 
   var left = dose
+  if @watches.unchecked > 0 { left -= @check_watches(dose) }
   while left > 0 {
     invariant left <= dose, @as_plain() == start.after(dose - left)
     invariant @scanned_so_far() == (old self).scanned_so_far() + dose - left
@@ -294,6 +347,32 @@ pub fn Treadmill.collect(edit self, dose: Size) -> Progress {
   }
 
   Progress { steps: dose, completed_cycle: false, freed: 0 }
+}
+
+// Checks as many watches as a dose allows, and returns how many.
+fn Treadmill.check_watches(edit self, dose: Size) -> Size {
+  count = min(dose, @watches.unchecked)
+  for _ in 0..count { @check_watch(@watches.next_unchecked()) }
+  count
+}
+
+// Checks any watch on the object that `allocate` is about to reuse. Like `barrier`, it's `simd` so
+// that it stays out of the host's loops.
+simd fn Treadmill.check_next_free(edit self) {
+  if @ring.next_free() is some(index) and @watches.is_unchecked(index) { @check_watch(index) }
+}
+
+// Turns a watch into a notice if its event has been reclaimed.
+fn Treadmill.check_watch(edit self, index: u32) {
+  proved require @watches.is_unchecked(index)
+
+  handle = Handle { index, generation: @ring.stamps.last_generation(index) }
+  if @has(handle) {
+    @watches.mark_checked(index)
+  } else {
+    @watches.remove(index)
+    @notices.push(Notice { handle, value: @values[index] })
+  }
 }
 
 // Scans from one to `most` roots, and returns how many.
@@ -412,6 +491,7 @@ inline fn Treadmill.complete_cycle(edit self) -> Size {
 
   proof @as_plain().stays_sound(1)
   @roots_scanned = 0
+  @watches.uncheck_all()
   @ring.flip()
 }
 

@@ -1,9 +1,12 @@
+import ./queue { are_same_queues }
 import ./ring { are_same_rings, checked_stretches, nearly_fill_stamps }
 import ./stamps { has_object }
 
 // This leaves out only the scratch space, and what's there for proofs.
 fn are_same_pools<n>(a: Treadmill<Int, n>, b: Treadmill<Int, n>) -> Bool {
   are_same_rings(a.ring, b.ring)
+    and a.watches == b.watches
+    and are_same_queues(a.notices, b.notices)
     and (a.values, a.links, a.roots, a.roots_scanned)
       == (b.values, b.links, b.roots, b.roots_scanned)
 }
@@ -199,6 +202,39 @@ test "a dry pool recovers once the host lets go, and new events don't inherit ol
     event = pool.allocate(pitch)
     expect pool.link(event, 0) is none
   }
+}
+
+test "a call on a watch changes nothing if it fails, or has nothing to do" {
+  var pool = Pool.new(3, 1, 0, watch_room: 2)
+  [watched, unwatched] = add_phrase(edit pool, 2) else panic("the phrase has two events")
+  gone = pool.allocate(9)
+  for event in [watched, gone] { pool.watch(event) }
+
+  // The notice is due after two cycles, and ready after three.
+  for _ in 0..each(2, 3) { _ = finish_cycle(edit pool) }
+  before = pool
+  expect pool.watch(gone) fails Reclaimed { handle: gone }
+  expect pool.cancel_watch(gone) fails Reclaimed { handle: gone }
+  expect pool.watch(unwatched) fails NoRoom {}
+  pool.watch(watched)
+  pool.cancel_watch(unwatched)
+  _ = pool.collect(0)
+  expect are_same_pools(pool, before)
+}
+
+test "a notice has its own handle once its object has been reused millions of times" {
+  var pool = Pool.new(1, 0, 0, watch_room: 8), due = List<Notice<Int>>()
+  nearly_fill_stamps(edit pool.ring)
+  for value in 0..8 {
+    handle = pool.allocate(value)
+    pool.watch(handle)
+    due.push(Notice { handle, value })
+    for _ in 0..2 { _ = finish_cycle(edit pool) }
+  }
+
+  _ = finish_cycle(edit pool)
+  for notice in due { expect pool.take_notice() == notice }
+  expect due[0].handle.generation < 0 and due[7].handle.generation > 0
 }
 
 // A tiny pool has few enough states to visit them all, which covers histories of any length.
