@@ -36,7 +36,7 @@ fn main() {
 | `get(handle)`, `has(handle)` | Return the event's value, which you can change in place, and whether it's still there. |
 | `root(slot)`, `set_root(slot, target)` | Read and write a root. A target is a handle or `none`. |
 | `link(source, slot)`, `set_link(source, slot, target)` | Read and write one of an event's links. |
-| `collect(dose)` | Does up to `dose` steps, and stops early if it completes a cycle. A step scans one root, scans one event or completes the cycle. |
+| `collect(dose)` | Does up to `dose` steps, and stops early if it completes a cycle. A step checks one watch, scans one root, scans one event or completes the cycle. |
 | `census()`, `completed_cycles()`, `root_count()` | Return each stretch's length, the number of cycles so far, and the number of roots. |
 
 - **Only roots and links keep an event.** A handle in a variable, or inside an event's value, doesn't. So link a new event from a root before the next `collect`. The barrier is built into `set_root` and `set_link`, and you can call them at any point in a cycle.
@@ -46,13 +46,61 @@ fn main() {
 
 demo/main.stet is a short live-coding session that draws the ring after each block. Build it with `stet build demo/main.stet -o tmp/demo`, and run `tmp/demo`.
 
+## Releasing samples
+If a note holds something that you have to release, such as a sample's number, make the pool with room for watches, and watch the note. Once it's reclaimed you get one notice, with its handle, now stale, and the value that it last held.
+
+```stet
+import synth/treadmill { Treadmill }
+
+data Note { pitch: u8, sample: Int }
+
+fn release_sample(sample: Int) { Console.print("released sample {sample}") }
+
+fn main() {
+  blank = Note { pitch: 0, sample: 0 }
+  var pool = Treadmill<Note, 2>.new(capacity: 1000, root_count: 16, blank, watch_room: 100)
+
+  note = pool.allocate(Note { pitch: 60, sample: 7 })
+  pool.set_root(0, note)
+  pool.watch(note)
+
+  for block in 0..100 {
+    if block == 50 { pool.set_root(0, none) }
+    _ = pool.collect(8)
+    while pool.take_notice() is some(notice) { release_sample(notice.value.sample) }
+  }
+}
+```
+
+| Call | What it does |
+|-|-|
+| `watch(handle)` | Watches an event, or fails with `NoRoom`. If it's watched already, this does nothing. |
+| `cancel_watch(handle)` | Ends an event's watch, if it has one. |
+| `take_notice()` | Returns the next `Notice { handle, value }`, or none if none is ready. |
+| `room_left()` | Returns how many more events you can watch. |
+
+- **A watch takes up room until it's cancelled or its notice is taken.** `watch_room` may exceed the capacity, and is 0 if you leave it out.
+- **A watch doesn't keep its event.** Once that's reclaimed, `watch` and `cancel_watch` fail with `Reclaimed`, and its notice stays due.
+- **A notice can be a cycle late.** It's ready by the end of the cycle after the one that reclaimed its event, and those from earlier cycles come first. So to get every sample back, clear the roots and complete three more cycles.
+- A notice waits for as long as you leave it, even if its event's memory is reused.
+
 ## Choosing a size and a dose
-Suppose that at most `reachable` events are reachable at any `collect`, that you allocate at most `per_block` between calls and `reachable + per_block` before the first, and that you don't store an event again once a `collect` has run while it was unreachable. Then a pool of this capacity never runs dry:
+Suppose that at most `reachable` events are reachable at any `collect`, that you allocate at most `per_block` between calls and `reachable + per_block` before the first, and that you don't store an event again once a `collect` has run while it was unreachable. Then a pool of this capacity, with no watches, never runs dry:
 
     blocks_per_cycle = (root_count + reachable + 1) / dose, rounded up
     capacity         = reachable + 2 * per_block * blocks_per_cycle
 
-An event takes 20 bytes, plus 4 for each link, plus its value. A root takes 4. The collector's buffers add up to one byte for each event, and up to 16 KB more. `new` writes to all of that memory, so that no later call has to wait for the system to supply it.
+Each watch adds a step to a cycle, so with watches, count `watch_room` in that sum too. The room that you need depends in turn on the cycle's length, so it's easiest to choose `blocks_per_cycle` and work out the rest.
+
+Suppose too that at most `watched` of the reachable events are watched at any `collect`, that you start at most `watches_per_block` watches between calls and `watched + watches_per_block` before the first, and that you take every ready notice after each block, before its dose or after it. Then no allocation or watch is refused:
+
+    capacity   = reachable + 2 * per_block * blocks_per_cycle
+    watch_room = watched + watches_per_block * (3 * blocks_per_cycle + 1)
+    dose       = (root_count + reachable + watch_room + 1) / blocks_per_cycle, rounded up
+
+For example, take 128 roots, 32,000 reachable notes and 128 new ones in each block, all watched. At 256 blocks to a cycle, they need a capacity of 97,536, room for 130,432 and a dose of 636. More of any of those three does no harm.
+
+An event takes 20 bytes, plus 4 for each link, plus its value. A root takes 4. The collector's buffers add up to one byte for each event, and up to 16 KB more. If the pool has room for watches, an event takes 8 bytes more, and room for one watch takes 16 plus a value, rounded up to a multiple of 8. `new` writes to all of that memory, so that no later call has to wait for the system to supply it.
 
 ## Speed
 bench/live_coding.stet passes 50 million notes through a pool of 100,000, while 60,000 stay reachable in loops and queues that are edited at random. On a shared Xeon virtual machine that takes about 4 seconds and 4 MB, and over half of that time is the host's edits. A dose of 1,024 steps typically takes 9 µs, and one in a thousand takes over 25 µs. When the machine is busy it takes twice as long, and those slowest doses take over 100 µs. bench/main.stet is a similar load with larger values, and bench/unusual.stet has tiny pools, a long chain and a dense graph.

@@ -9,18 +9,25 @@ stet new . tool empty > /dev/null
 stet add "$package" synth/treadmill
 rm -f src/main.tests
 
-# README.md's example builds. Its cycles end at blocks 50 and 53, and the second frees the loop.
-sed -n '/^```stet$/,/^```$/p' "$package/README.md" | grep -v '^```' > src/main.stet
-stet build -o tmp/example
-test "$(tmp/example)" = "block 53 freed 2 events"
+# Takes the number of an example in README.md, and what it has to print.
+check_example() {
+  awk -v wanted="$1" '/^```/ { inside = /stet/ && ++seen == wanted; next } inside' \
+    "$package/README.md" > src/main.stet
+  stet build -o tmp/example
+  test "$(tmp/example)" = "$2"
 
-# It leaves no guard unproved, in its own code or in the package's.
-stet check -v > tmp/report.txt 2>&1
-if grep warning: tmp/report.txt; then exit 1; fi
+  # It leaves no guard unproved, in its own code or in the package's.
+  stet check -v > tmp/report.txt 2>&1
+  if grep warning: tmp/report.txt; then exit 1; fi
+  stet prove
+}
+
+# The first one's cycles end at blocks 50 and 53, and the second of those frees the loop.
+check_example 1 "block 53 freed 2 events"
+check_example 2 "released sample 7"
 
 # A user's proof repeats some of the package's for its own pool, so those have to pass for others
 # too: here with floats, handles in the values, and any number of links.
-stet prove
 for links in 0 1 9; do
   cat > src/main.stet <<END
 import synth/treadmill { Handle, Treadmill }

@@ -1,6 +1,6 @@
-// Checks README.md's rule for choosing a pool's size.
+// Checks README.md's rules for choosing a pool's size, and its room for watches.
 import random
-import treadmill { Handle, PoolDry, Treadmill }
+import treadmill { Handle, NoRoom, PoolDry, Treadmill }
 
 type Count = Int where 1 <= it <= 40
 
@@ -89,4 +89,57 @@ test "the rule needs its limit on what's allocated before the first dose" {
   for _ in 0..capacity { _ = pool.allocate(0) }
   _ = pool.collect(2)
   expect pool.allocate(0) fails PoolDry {}
+}
+
+data WatchedLoad { reachable: Count, per_block: Count, blocks_per_cycle: Count, root_count: Count }
+
+fn safe_room(watched: Int, watches_per_block: Int, blocks_per_cycle: Int) -> Int {
+  watched + watches_per_block * (3 * blocks_per_cycle + 1)
+}
+
+type Taking = before_the_dose | after_the_dose
+
+// Replaces events at random, with the advised size and dose. It watches all the events that it
+// starts with, and the first few of each block.
+fn play_watched(load: WatchedLoad, watches_per_block: Int, room: Int, taking: Taking, seed: u32) {
+  WatchedLoad { reachable, per_block, blocks_per_cycle, root_count } = load
+  capacity = reachable + 2 * per_block * blocks_per_cycle
+  dose = (root_count + reachable + room + 1).ceil_div(blocks_per_cycle)
+  var forest = Forest { pool: Treadmill<Int, 2>.new(capacity, root_count, 0, room) }
+  var rng = random.new(seed)
+  for place in 0..reachable { forest.plant(place) }
+  for event in forest.events { forest.pool.watch(event) }
+  while forest.pool.completed_cycles() < 8 {
+    for made in 0..per_block {
+      place = rng.below(reachable)
+      forest.plant(place)
+      if made < watches_per_block { forest.pool.watch(forest.events[place]) }
+    }
+
+    while taking == :before_the_dose and forest.pool.take_notice() is not none {}
+    _ = forest.pool.collect(dose)
+    while taking == :after_the_dose and forest.pool.take_notice() is not none {}
+  }
+}
+
+test "with the advised room, size and dose, nothing is refused" (load: WatchedLoad, seed: u32) {
+  watches_per_block = each(1, load.per_block)
+  room = safe_room(load.reachable, watches_per_block, load.blocks_per_cycle)
+  expect play_watched(load, watches_per_block, room, each(Taking.all), seed) succeeds
+}
+
+// Each block completes a cycle, and watches events that are garbage from the start. The pool has
+// objects to spare, since reusing one makes its notice ready sooner.
+fn watch_garbage(room: Int, per_block: Int) {
+  var pool = Treadmill<Int, 0>.new(100, 0, 0, room)
+  for _ in 0..8 {
+    for _ in 0..per_block { pool.watch(pool.allocate(0)) }
+    while pool.take_notice() is not none {}
+    _ = pool.collect(room + 1)
+  }
+}
+
+test "with room for one watch fewer, a watch can be refused" {
+  expect watch_garbage(safe_room(0, 3, 1), 3) succeeds
+  expect watch_garbage(safe_room(0, 3, 1) - 1, 3) fails NoRoom {}
 }
