@@ -16,13 +16,13 @@ fn memory_taken() -> Int {
 
 // A copy has to write every byte that a pool owns. So if making the pool took less than copying it
 // does, then some part of it was only reserved, however late that part is first used.
-fn check_new_pool() {
+fn check_new_pool(has_watches: Bool) {
   // The system may give memory in pages of 2 MB. At this size, the buffer of recent indexes has 8.
   size = 1 << 23
   rounding = 6 * megabyte
 
   start = memory_taken()
-  var pool = Treadmill<Int, 2>.new(size, size, 0)
+  var pool = Treadmill<Int, 2>.new(size, size, 0, if has_watches { size } else { 0 })
   made = memory_taken() - start
   var twin = copy pool
   copied = memory_taken() - start - made
@@ -54,8 +54,9 @@ fn check_full_stamps() {
 
 fn main() {
   match Env.args() {
-    ["new-pool"] => check_new_pool()
+    ["new-pool"] => check_new_pool(has_watches: false)
+    ["watches"] => check_new_pool(has_watches: true)
     ["full-stamps"] => check_full_stamps()
-    else => panic("name one check: new-pool or full-stamps")
+    else => panic("name one check: new-pool, watches or full-stamps")
   }
 }

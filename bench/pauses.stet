@@ -11,33 +11,46 @@ const dose = 64
 const blocks_held = 400_000
 const block_count = 800_000
 
+// A second session watches nearly every event, and takes a notice only when it needs the room. So
+// millions of watched events die together, and their notices pile up.
+const watch_room = capacity + capacity / 8
+
 // Every run does the same work in each block, so its best time leaves out the machine's noise.
 const run_count = 5
 
 type Pool = Treadmill<Int, 2>
 
-fn audio_block(edit pool: Pool, block: Int) -> Size {
+fn audio_block(edit pool: Pool, block: Int, is_watching: Bool) -> Size {
   if block >= blocks_held { pool.set_root(0, none) }
   for pitch in 0..events_per_block {
     event = pool.allocate(pitch) catch _ { break }
     pool.set_link(event, pitch % 2, pool.root(0))
     pool.set_root(0, event)
+    if is_watching {
+      if pool.room_left() == 0 { _ = pool.take_notice() }
+      pool.watch(event)
+      if pitch == 0 { pool.cancel_watch(event) }
+    }
   }
 
   pool.collect(dose).freed
 }
 
 // Plays the whole session, and lowers each block's time if this run beats it.
-fn time_blocks(edit best: [Duration]) {
-  var pool = Pool.new(capacity, 1, 0), most_freed = 0
+fn time_blocks(edit best: [Duration], is_watching: Bool) {
+  var pool = Pool.new(capacity, 1, 0, if is_watching { watch_room } else { 0 }), most_freed = 0
   for block, edit time in best {
     start = Clock.monotonic()
-    most_freed = max(most_freed, audio_block(edit pool, block))
+    most_freed = max(most_freed, audio_block(edit pool, block, is_watching))
     time = min(time, Clock.monotonic() - start)
   }
 
   if most_freed != capacity { panic("no cycle freed the whole pool") }
-  if pool.completed_cycles() < capacity / 16 { panic("the colors didn't come round again") }
+  if is_watching {
+    if pool.room_left() > 0 { panic("the notices didn't fill the room") }
+  } else if pool.completed_cycles() < capacity / 16 {
+    panic("the colors didn't come round again")
+  }
 }
 
 // The least that it could cost to look at every object: one read of 4 bytes for each.
@@ -51,9 +64,10 @@ fn time_one_pass() -> Duration {
 }
 
 fn main() {
-  var best = List.filled(block_count, 1h), one_pass = 1h
+  var best = List.filled(2 * block_count, 1h), one_pass = 1h
   for _ in 0..run_count {
-    time_blocks(edit best)
+    time_blocks(edit best[..block_count], is_watching: false)
+    time_blocks(edit best[block_count..], is_watching: true)
     one_pass = min(one_pass, time_one_pass())
   }
 

@@ -4,4 +4,5 @@ set -e
 mkdir -p tmp
 stet build bench/memory.stet -o tmp/memory
 tmp/memory new-pool
+tmp/memory watches
 tmp/memory full-stamps
