@@ -14,7 +14,10 @@ pub fn audio_block(edit pool: Pool, handle: Handle, slot: Size, dose: Size) {
   event = pool.allocate(pool.get(handle) else 0)
   pool.set_link(event, slot, pool.link(handle, slot))
   pool.set_root(slot, pool.root(slot))
+  pool.watch(event)
+  pool.cancel_watch(handle)
   _ = pool.collect(dose)
+  _ = (pool.take_notice(), pool.room_left())
   _ = (pool.has(event), pool.census(), pool.completed_cycles(), pool.root_count())
 }
 
@@ -25,13 +28,18 @@ pub type Action =
   | set_root(Size, Handle?)
   | set_link(Handle, Size, Handle?)
   | collect(Size)
+  | watch(Handle)
+  | cancel_watch(Handle)
+  | take_notice
 
 // The host carries on if an action is refused, and leaves out one whose slot doesn't exist.
 fn act(edit pool: Pool, action: Action) {
   claim pool.keeps_doomed(old pool, stored_by(action))
   claim pool.completed_cycles() >= (old pool).completed_cycles()
+  spec checks = min(dose_of(action), (old pool).watches_to_check())
   claim pool.completed_cycles() > (old pool).completed_cycles()
-    or pool.most_steps_left() == (old pool).most_steps_left() - dose_of(action)
+    or (pool.watches_to_check() <= (old pool).watches_to_check() - checks
+      and pool.most_steps_left() == (old pool).most_steps_left() - (dose_of(action) - checks))
   claim every event: Handle {
     every cycle: Int {
       if (old pool).is_safe_through(event, cycle) { pool.is_safe_through(event, cycle) }
@@ -57,9 +65,12 @@ fn act(edit pool: Pool, action: Action) {
     }
     :collect(dose) => {
       _progress = pool.collect(dose)
-      proof treadmill.doomed_after_collect(pool, before, _progress.steps)
-      proof before.as_plain().visited_objects_last(_progress.steps)
+      proof treadmill.doomed_after_collect(pool, before, _progress.steps - checks)
+      proof before.as_plain().visited_objects_last(_progress.steps - checks)
     }
+    :watch(event) => pool.watch(event) catch _ { return }
+    :cancel_watch(event) => pool.cancel_watch(event) catch _ { return }
+    :take_notice => _ = pool.take_notice()
   }
 }
 
@@ -74,15 +85,16 @@ spec fn stored_by(action: Action) -> Handle? {
 pub fn nothing_panics(
   capacity: Capacity,
   root_count: Size,
+  watch_room: Size,
   actions: [Action],
   handle: Handle,
   slot: Size,
 ) {
   claim never panics except [stamps.counted]
 
-  var pool = Pool.new(capacity, root_count, 0)
+  var pool = Pool.new(capacity, root_count, 0, watch_room)
   for action in actions { act(edit pool, action) }
-  _ = (pool.has(handle), pool.get(handle), pool.census(), pool.completed_cycles())
+  _ = (pool.has(handle), pool.get(handle), pool.census(), pool.completed_cycles(), pool.room_left())
   if slot < pool.root_count() { _ = pool.root(slot) }
   if slot < 2 {
     _ = pool.link(handle, slot) catch _ { return }
@@ -199,16 +211,20 @@ pub fn garbage_is_freed(edit pool: Pool, garbage: [Handle], actions: [Action]) {
 }
 
 // Those cycles do get completed. However the host edits the pool meanwhile, a cycle ends once its
-// doses add up to more than the roots, and the events that were still to be scanned.
+// doses add up to more than the roots, and the watches and events that it had yet to look at.
 pub fn cycles_complete(edit pool: Pool, actions: [Action]) {
   spec start = old pool
-  spec work = start.root_count() + start.census().unvisited + start.census().waiting
+  spec work = start.watches_to_check()
+    + start.root_count()
+    + start.census().unvisited
+    + start.census().waiting
   claim if actions.sum(dose_of) > work { pool.completed_cycles() > start.completed_cycles() }
 
   for at, action in actions {
     invariant pool.completed_cycles() >= start.completed_cycles()
     invariant pool.completed_cycles() > start.completed_cycles()
-      or pool.most_steps_left() == start.most_steps_left() - actions[..at].sum(dose_of)
+      or pool.watches_to_check() + pool.most_steps_left()
+        <= start.watches_to_check() + start.most_steps_left() - actions[..at].sum(dose_of)
 
     act(edit pool, action)
   }

@@ -1,5 +1,6 @@
 // A first-in, first-out queue. Unlike a Deque, it has all of its memory from the start.
 pub type Queue<T: Plain> { slots: List<T>, first: Size = 0, pub readonly count: Size = 0 }
+  claim @count <= @slots.size, @first < max(@slots.size, 1)
 
 pub fn Queue.new(capacity: Size, blank: T) -> Queue<T> {
   // `List.filled` can leave zeros unwritten, which would cause page faults on the audio thread.

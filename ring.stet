@@ -121,7 +121,7 @@ pub fn Ring.next_free(self) -> u32? {
 
 // Makes the first free object the last scanned one, and returns it.
 pub inline fn Ring.acquire(edit self) -> u32? {
-  claim (result is none) == (old @free == 0)
+  claim (result is none) == (old @free == 0), result == (old self).next_free()
   claim if result is none { identical(self, old self) }
   claim if result is some(index) {
     no_object < index < @stamps.size()

@@ -201,6 +201,7 @@ pub fn Stamps.last_generation(self, index: u32) -> Int {
   require index < @size()
   claim result == @generations[index], is_generation(result)
 
+  proof read_last_generation(self, index)
   word = @words[index]
   if word < is_full { (@key | word) & ~Int(@color_mask) } else { @overflow[index] }
 }

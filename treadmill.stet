@@ -55,6 +55,16 @@ pub type Treadmill<T: Plain, link_count> {
   claim @targets.size == @batch.size * link_count
   claim @link_lists.size == @values.size, are_link_lists<link_count>(@link_lists, @links)
   claim @as_plain().is_sound()
+  // Each watch has room for its notice.
+  claim @watches.count + @notices.count <= @notices.capacity()
+  claim @watches.size() == if @notices.capacity() > 0 { @values.size } else { 0 }
+  // A watch that's been checked is on an event that's still there.
+  claim not @watches.has(no_event)
+  claim every index: u32 {
+    if @watches.has(index) {
+      @watches.is_unchecked(index) or is_in_use(@ring.stamps.colors, index)
+    }
+  }
   // Once a handle's event has been reclaimed, no call makes the handle find anything again.
   claim every pub method except [get] {
     every handle: Handle {
@@ -68,6 +78,7 @@ pub type Treadmill<T: Plain, link_count> {
   // The host's edits never make a cycle longer, and never complete one.
   claim every pub method except [get, collect] {
     @most_steps_left() == (old self).most_steps_left()
+      and @watches_to_check() <= (old self).watches_to_check()
       and @completed_cycles() == (old self).completed_cycles()
   }
 
@@ -310,17 +321,22 @@ pub fn Treadmill.collect(edit self, dose: Size) -> Progress {
     @has_same_event(old self, handle) or (result.completed_cycle and not @has(handle))
   }
 
-  // However it batches them, it takes exactly the plain collector's steps.
-  claim @as_plain() == (old self).as_plain().after(result.steps)
+  // Checking a watch takes a step of the dose, and a cycle checks each one only once.
+  spec checks = min(dose, (old self).watches_to_check())
+  claim result.completed_cycle or @watches_to_check() == (old self).watches_to_check() - checks
+
+  // However it batches them, its other steps are exactly the plain collector's.
+  claim @as_plain() == (old self).as_plain().after(result.steps - checks)
   claim if result.completed_cycle {
-    result.steps > 0
-      and (old self).as_plain().after(result.steps - 1).cycles == (old self).completed_cycles()
+    result.steps > checks
+      and (old self).as_plain().after(result.steps - checks - 1).cycles
+        == (old self).completed_cycles()
   } else {
     result.steps == dose and result.freed == 0
   }
 
-  // Until the cycle ends, each step of the dose scans exactly one root or event.
-  claim result.completed_cycle or @scanned_so_far() == (old self).scanned_so_far() + dose
+  // Until the cycle ends, each of those scans exactly one root or event.
+  claim result.completed_cycle or @scanned_so_far() == (old self).scanned_so_far() + dose - checks
 
   spec start = @as_plain()
   prove every steps in 0..dose + 1 { start.only_frees(start.after(steps)) } by {
@@ -330,11 +346,11 @@ pub fn Treadmill.collect(edit self, dose: Size) -> Progress {
   var left = dose
   if @watches.unchecked > 0 { left -= @check_watches(dose) }
   while left > 0 {
-    invariant left <= dose, @as_plain() == start.after(dose - left)
-    invariant @scanned_so_far() == (old self).scanned_so_far() + dose - left
+    invariant left <= dose - checks, @as_plain() == start.after(dose - checks - left)
+    invariant @scanned_so_far() == (old self).scanned_so_far() + dose - checks - left
     invariant @census().free == (old self).census().free
 
-    spec done = dose - left
+    spec done = dose - checks - left
     if @roots_scanned < @roots.size {
       left -= @scan_roots(min(left, @roots.size - @roots_scanned))
     } else if @ring.waiting > 0 {
@@ -343,7 +359,7 @@ pub fn Treadmill.collect(edit self, dose: Size) -> Progress {
       return Progress { steps: dose - left + 1, completed_cycle: true, freed: @complete_cycle() }
     }
 
-    proof start.steps_add_up(done, dose - left - done)
+    proof start.steps_add_up(done, dose - checks - left - done)
   }
 
   Progress { steps: dose, completed_cycle: false, freed: 0 }
@@ -351,20 +367,36 @@ pub fn Treadmill.collect(edit self, dose: Size) -> Progress {
 
 // Checks as many watches as a dose allows, and returns how many.
 fn Treadmill.check_watches(edit self, dose: Size) -> Size {
+  claim result == min(dose, old @watches.unchecked), result > 0 or identical(self, old self)
+  claim @watches.unchecked == old @watches.unchecked - result
+
   count = min(dose, @watches.unchecked)
-  for _ in 0..count { @check_watch(@watches.next_unchecked()) }
+  for _done in 0..count {
+    invariant @watches.unchecked == old @watches.unchecked - _done
+    invariant _done > 0 or identical(self, old self)
+
+    @check_watch(@watches.next_unchecked())
+  }
+
   count
 }
 
 // Checks any watch on the object that `allocate` is about to reuse. Like `barrier`, it's `simd` so
 // that it stays out of the host's loops.
 simd fn Treadmill.check_next_free(edit self) {
+  claim if @ring.next_free() is some(index) {
+    not @watches.has(index)
+  } else {
+    identical(self, old self)
+  }
+
   if @ring.next_free() is some(index) and @watches.is_unchecked(index) { @check_watch(index) }
 }
 
 // Turns a watch into a notice if its event has been reclaimed.
 fn Treadmill.check_watch(edit self, index: u32) {
   proved require @watches.is_unchecked(index)
+  claim @watches.unchecked == old @watches.unchecked - 1
 
   handle = Handle { index, generation: @ring.stamps.last_generation(index) }
   if @has(handle) {
@@ -485,7 +517,7 @@ fn gather_links<n>(
 
 // Frees every event that's still unvisited, and returns how many those are.
 inline fn Treadmill.complete_cycle(edit self) -> Size {
-  proved require @roots_scanned == @roots.size, @ring.waiting == 0
+  proved require @roots_scanned == @roots.size, @ring.waiting == 0, @watches.unchecked == 0
   claim @as_plain() == (old self).as_plain().step()
   claim @completed_cycles() == (old self).completed_cycles() + 1
 
@@ -527,7 +559,9 @@ pub spec fn Treadmill.is_cut_off(self, events: [Handle]) -> Bool {
     }
 }
 
-// The current cycle can't take more steps than this, even if every unvisited event is found.
+internal spec fn Treadmill.watches_to_check(self) -> Int { @watches.unchecked }
+
+// After those, the cycle can't take more steps than this, even if every unvisited event is found.
 internal spec fn Treadmill.most_steps_left(self) -> Int {
   @root_count() - @roots_scanned + @census().unvisited + @census().waiting + 1
 }

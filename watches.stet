@@ -18,6 +18,7 @@ pub type Watches {
 // Makes an empty set, for the objects in 0..size.
 pub fn Watches.new(size: Size) -> Watches {
   require size <= 1 << 32
+  claim result.size() == size, result.count == 0
 
   Watches {
     objects: List.filled_by(size, place => u32(place)),
@@ -36,6 +37,7 @@ pub fn Watches.is_unchecked(self, index: u32) -> Bool {
 // A new watch counts as checked, so it doesn't make this cycle longer.
 pub fn Watches.add(edit self, index: u32) {
   proved require index < @size(), not @has(index)
+  claim @has(index), not @is_unchecked(index), @has_same_others(old self, index)
 
   @move(index, @count)
   @count += 1
@@ -43,6 +45,8 @@ pub fn Watches.add(edit self, index: u32) {
 
 pub fn Watches.remove(edit self, index: u32) {
   proved require @has(index)
+  claim not @has(index), @has_same_others(old self, index)
+  claim @count == old @count - 1, @unchecked == old @unchecked - Int((old self).is_unchecked(index))
 
   if @is_unchecked(index) { @mark_checked(index) }
   @move(index, @count - 1)
@@ -51,12 +55,14 @@ pub fn Watches.remove(edit self, index: u32) {
 
 pub fn Watches.next_unchecked(self) -> u32 {
   proved require @unchecked > 0
+  claim @is_unchecked(result)
 
   @objects[@unchecked - 1]
 }
 
 pub fn Watches.mark_checked(edit self, index: u32) {
   proved require @is_unchecked(index)
+  claim @has(index), not @is_unchecked(index), @has_same_others(old self, index)
 
   @move(index, @unchecked - 1)
   @unchecked -= 1
@@ -73,6 +79,13 @@ fn Watches.move(edit self, index: u32, place: Size) {
   @places[other] = from
   @objects[place] = index
   @places[index] = u32(place)
+}
+
+pub spec fn Watches.has_same_others(self, before: Watches, index: u32) -> Bool {
+  every other: u32 {
+    other == index
+      or (@has(other) == before.has(other) and @is_unchecked(other) == before.is_unchecked(other))
+  }
 }
 
 spec fn undoes(backward: [u32], forward: [u32]) -> Bool {

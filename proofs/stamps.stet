@@ -148,6 +148,11 @@ proof fn decode_bits(word: u32, key: Int, bit: Int, mask: u32) {
   tagged(low_half(word, key, bit), mask)
 }
 
+proof fn count_alone(word: u32, key: Int, mask: u32) {
+  require Int.min_value() <= key < 0, is_mask(mask), u32.wrap(key) <= mask
+  claim (key | word) & ~Int(mask) == key - u32.wrap(key) + (word & ~mask)
+}
+
 proof fn visit_bits(word: u32, key: Int, bit: Int, mask: u32) {
   require is_layout(key, bit, mask), has_live_color(word, key, bit, mask)
 
@@ -257,6 +262,19 @@ proof fn read_generation(stamps: Stamps, index: u32) {
   claim is_generation(stamps.generations[index])
 
   decode_bits(word, stamps.key, stamps.unvisited_bit, stamps.color_mask)
+}
+
+proof fn read_last_generation(stamps: Stamps, index: u32) {
+  require index < stamps.words.size
+
+  spec (word, mask) = (stamps.words[index], stamps.color_mask)
+  claim stamps.generations[index]
+    == if word < is_full { (stamps.key | word) & ~Int(mask) } else { stamps.overflow[index] }
+  claim is_generation(stamps.generations[index])
+
+  read_stamp(stamps, index)
+  count_alone(word, stamps.key, mask)
+  tagged(word & ~mask, mask)
 }
 
 proof fn match_stamp(stamps: Stamps, index: u32, generation: Int) {
