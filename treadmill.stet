@@ -75,6 +75,10 @@ pub type Treadmill<T: Plain, link_count> {
   }
   // The census always adds up to the capacity.
   claim every pub method except [get] { @census_total() == (old self).census_total() }
+  // No other call starts or ends a watch, or changes which notices are due.
+  claim every pub method except [get, collect, watch, cancel_watch, take_notice] {
+    @has_same_watches(old self)
+  }
   // The host's edits never make a cycle longer, and never complete one.
   claim every pub method except [get, collect] {
     @most_steps_left() == (old self).most_steps_left()
@@ -127,6 +131,7 @@ pub fn Treadmill.new(
   claim result.root_count() == root_count, result.completed_cycles() == 0
   claim every slot in 0..root_count { result.root(slot) is none }
   claim every handle: Handle { not result.has(handle) }
+  claim result.room_left() == watch_room, every notice: Notice<T> { result.times_due(notice) == 0 }
 
   batch_size = min(capacity, max_targets / max(link_count, 1))
   blank_notice = Notice { handle: Handle { index: 1, generation: 0 }, value: blank }
@@ -283,6 +288,18 @@ pub inline fn Treadmill.set_link(edit self, source: Handle, slot: Size, target: 
 
 // Asks for a notice once an event is reclaimed, unless it's watched already. That doesn't keep it.
 pub fn Treadmill.watch(edit self, event: Handle) fails Reclaimed | NoRoom {
+  spec needs_room = not (old self).is_watched(event)
+  claim if not (old self).has(event) {
+    fails Reclaimed
+  } else if needs_room and (old self).room_left() == 0 {
+    fails NoRoom
+  } else {
+    succeeds and @is_watched(event) and @room_left() == (old self).room_left() - Int(needs_room)
+  }
+
+  claim if fails or not needs_room { identical(self, old self) }
+  claim @differs_only_in_watch(old self, event)
+
   index = @index_of(event)
   if @watches.has(index) { return }
   if @room_left() == 0 { fail NoRoom {} }
@@ -292,13 +309,36 @@ pub fn Treadmill.watch(edit self, event: Handle) fails Reclaimed | NoRoom {
 
 // Ends an event's watch, if it has one. Once it's reclaimed that's too late, and the notice is due.
 pub fn Treadmill.cancel_watch(edit self, event: Handle) fails Reclaimed {
+  claim fails == not (old self).has(event)
+  claim if (old self).is_watched(event) {
+    not @is_watched(event) and @room_left() == (old self).room_left() + 1
+  } else {
+    identical(self, old self)
+  }
+
+  claim @differs_only_in_watch(old self, event)
+
   index = @index_of(event)
   if @watches.has(index) { @watches.remove(index) }
 }
 
 // Returns the next notice, or none if none is ready. One is ready by the end of the cycle after the
 // one that reclaimed its event, and those from earlier cycles come first.
-pub fn Treadmill.take_notice(edit self) -> Notice<T>? { @notices.pop() }
+pub fn Treadmill.take_notice(edit self) -> Notice<T>? {
+  claim identical(result, (old self).ready_notices().first())
+  claim if result is none {
+    identical(self, old self)
+  } else {
+    identical(@ready_notices(), (old self).ready_notices()[1..])
+      and @room_left() == (old self).room_left() + 1
+  }
+
+  claim every notice: Notice<T> {
+    @times_due(notice) == (old self).times_due(notice) - Int(identical(result, some(notice)))
+  }
+
+  @notices.pop()
+}
 
 // How many more events can be watched. A watch takes up room until it's cancelled or its notice is
 // taken.
@@ -324,6 +364,22 @@ pub fn Treadmill.collect(edit self, dose: Size) -> Progress {
   // Checking a watch takes a step of the dose, and a cycle checks each one only once.
   spec checks = min(dose, (old self).watches_to_check())
   claim result.completed_cycle or @watches_to_check() == (old self).watches_to_check() - checks
+
+  claim @room_left() == (old self).room_left()
+
+  // A notice falls due when its event is reclaimed, and is ready by the end of the next cycle.
+  claim every handle: Handle {
+    @is_watched(handle) == ((old self).is_watched(handle) and @has(handle))
+  }
+
+  claim every notice: Notice<T> {
+    @times_due(notice) == (old self).times_due(notice) + Int(@fell_due(old self, notice))
+  }
+
+  claim is_prefix((old self).ready_notices(), @ready_notices())
+  claim if result.completed_cycle {
+    every notice: Notice<T> { @times_ready(notice) == (old self).times_due(notice) }
+  }
 
   // However it batches them, its other steps are exactly the plain collector's.
   claim @as_plain() == (old self).as_plain().after(result.steps - checks)
@@ -368,12 +424,12 @@ pub fn Treadmill.collect(edit self, dose: Size) -> Progress {
 // Checks as many watches as a dose allows, and returns how many.
 fn Treadmill.check_watches(edit self, dose: Size) -> Size {
   claim result == min(dose, old @watches.unchecked), result > 0 or identical(self, old self)
-  claim @watches.unchecked == old @watches.unchecked - result
+  claim @watches.unchecked == old @watches.unchecked - result, @has_same_watches(old self)
 
   count = min(dose, @watches.unchecked)
   for _done in 0..count {
     invariant @watches.unchecked == old @watches.unchecked - _done
-    invariant _done > 0 or identical(self, old self)
+    invariant _done > 0 or identical(self, old self), @has_same_watches(old self)
 
     @check_watch(@watches.next_unchecked())
   }
@@ -384,6 +440,7 @@ fn Treadmill.check_watches(edit self, dose: Size) -> Size {
 // Checks any watch on the object that `allocate` is about to reuse. Like `barrier`, it's `simd` so
 // that it stays out of the host's loops.
 simd fn Treadmill.check_next_free(edit self) {
+  claim @has_same_watches(old self)
   claim if @ring.next_free() is some(index) {
     not @watches.has(index)
   } else {
@@ -396,7 +453,7 @@ simd fn Treadmill.check_next_free(edit self) {
 // Turns a watch into a notice if its event has been reclaimed.
 fn Treadmill.check_watch(edit self, index: u32) {
   proved require @watches.is_unchecked(index)
-  claim @watches.unchecked == old @watches.unchecked - 1
+  claim @watches.unchecked == old @watches.unchecked - 1, @has_same_watches(old self)
 
   handle = Handle { index, generation: @ring.stamps.last_generation(index) }
   if @has(handle) {
@@ -557,6 +614,68 @@ pub spec fn Treadmill.is_cut_off(self, events: [Handle]) -> Bool {
         (@link(other, slot) catch _ { never }) is not some(target) or not events.has(target)
       }
     }
+}
+
+pub spec fn Treadmill.is_watched(self, event: Handle) -> Bool {
+  @has(event) and @watches.has(event.index)
+}
+
+// What `take_notice` would return, in order.
+pub spec fn Treadmill.ready_notices(self) -> List<Notice<T>> { @notices.items }
+
+// How many times the host has yet to be given a notice, whether or not it's ready.
+pub spec fn Treadmill.times_due(self, notice: Notice<T>) -> Int {
+  @times_ready(notice) + Int(@is_pending(notice))
+}
+
+internal spec fn Treadmill.times_ready(self, notice: Notice<T>) -> Int {
+  @ready_notices().count(ready => identical(ready, notice))
+}
+
+// Whether a notice is due, but is still a watch on a free object.
+spec fn Treadmill.is_pending(self, notice: Notice<T>) -> Bool {
+  index = notice.handle.index
+  @watches.has(index)
+    and @ring.stamps.colors[index] == :free
+    and @ring.stamps.generations[index] == notice.handle.generation
+    and identical(@values[index], notice.value)
+}
+
+// Whether a notice's event was watched and held its value, and has now been reclaimed.
+internal spec fn Treadmill.fell_due(
+  self,
+  before: Treadmill<T, link_count>,
+  notice: Notice<T>,
+) -> Bool {
+  before.is_watched(notice.handle)
+    and identical(before.get(notice.handle), some(notice.value))
+    and not @has(notice.handle)
+}
+
+// Whether the same events are watched and the same notices are due, though more may be ready.
+spec fn Treadmill.has_same_watches(self, before: Treadmill<T, link_count>) -> Bool {
+  @room_left() == before.room_left()
+    and (every event: Handle { @is_watched(event) == before.is_watched(event) })
+    and (every notice: Notice<T> { @times_due(notice) == before.times_due(notice) })
+    and is_prefix(before.ready_notices(), @ready_notices())
+}
+
+spec fn Treadmill.differs_only_in_watch(
+  self,
+  before: Treadmill<T, link_count>,
+  event: Handle,
+) -> Bool {
+  @as_plain() == before.as_plain()
+    and identical(@values, before.values)
+    and identical(@ready_notices(), before.ready_notices())
+    and (every other: Handle {
+      other == event or @is_watched(other) == before.is_watched(other)
+    })
+    and every notice: Notice<T> { @times_due(notice) == before.times_due(notice) }
+}
+
+spec fn is_prefix<T: Exact>(start: [T], whole: [T]) -> Bool {
+  start.size <= whole.size and identical(whole[..start.size], start)
 }
 
 internal spec fn Treadmill.watches_to_check(self) -> Int { @watches.unchecked }
