@@ -1,7 +1,7 @@
 // This file is only here for its proofs, and the package's users can't import it. The pool is
 // generic, so its claims are proved for the type that's named here.
 import ./stamps
-import ./treadmill { Capacity, Handle, Treadmill }
+import ./treadmill { Capacity, Handle, Notice, Treadmill, is_prefix }
 
 type Pool = Treadmill<Int, 2>
 
@@ -46,6 +46,7 @@ fn act(edit pool: Pool, action: Action) {
     }
   }
 
+  claim keeps_notices(old pool, action, pool)
   claim never panics except [stamps.counted]
 
   spec before = pool
@@ -71,6 +72,38 @@ fn act(edit pool: Pool, action: Action) {
     :watch(event) => pool.watch(event) catch _ { return }
     :cancel_watch(event) => pool.cancel_watch(event) catch _ { return }
     :take_notice => _ = pool.take_notice()
+  }
+}
+
+// What an action does to the watches and the notices.
+spec fn keeps_notices(before: Pool, action: Action, pool: Pool) -> Bool {
+  opaque
+
+  taken = taken_by(before, action)
+  (every event: Handle {
+    pool.is_watched(event)
+      == (pool.has(event) and is_watched_after(before, action, event, before.is_watched(event)))
+  })
+    and is_prefix(before.ready_notices()[Int(taken is not none)..], pool.ready_notices())
+    and every notice: Notice<Int> {
+      pool.times_due(notice)
+          == before.times_due(notice) + Int(pool.fell_due(before, notice)) - Int(taken == notice)
+        and (pool.completed_cycles() == before.completed_cycles()
+          or pool.times_ready(notice) == before.times_due(notice))
+        and (pool.completed_cycles() > before.completed_cycles()
+          or not pool.fell_due(before, notice))
+    }
+}
+
+spec fn taken_by(pool: Pool, action: Action) -> Notice<Int>? {
+  if action is :take_notice { pool.ready_notices().first() } else { none }
+}
+
+spec fn is_watched_after(pool: Pool, action: Action, event: Handle, was_watched: Bool) -> Bool {
+  if was_watched {
+    action != :cancel_watch(event)
+  } else {
+    action == :watch(event) and pool.room_left() > 0
   }
 }
 
@@ -232,6 +265,91 @@ pub fn cycles_complete(edit pool: Pool, actions: [Action]) {
 
 spec fn dose_of(action: Action) -> Int {
   if action is :collect(dose) { dose } else { 0 }
+}
+
+// Each event that's reclaimed while watched gives exactly one notice, on time, and there's no
+// other. The host keeps its own record of whether it's owed some notice, from the pool's answers
+// alone.
+pub fn notices_come_exactly_once(
+  capacity: Capacity,
+  root_count: Size,
+  watch_room: Size,
+  actions: [Action],
+  notice: Notice<Int>,
+) -> Bool {
+  claim result
+
+  event = notice.handle
+  var pool = Pool.new(capacity, root_count, 0, watch_room)
+  var is_watched = false, is_owed = false, owed_since = 0
+  for action in actions {
+    invariant is_watched == pool.is_watched(event), pool.times_due(notice) == Int(is_owed)
+    invariant if is_owed { pool.has_issued(event) and not pool.has(event) }
+    invariant if is_owed and pool.completed_cycles() > owed_since { pool.times_ready(notice) == 1 }
+
+    if action is :take_notice {
+      taken = pool.take_notice()
+      if taken is none and is_owed and pool.completed_cycles() > owed_since { return false }
+      if taken == notice {
+        if not is_owed { return false }
+        is_owed = false
+      }
+
+      continue
+    }
+
+    last_value = pool.get(event)
+    if action == :watch(event) and pool.has(event) and pool.room_left() > 0 { is_watched = true }
+    if action == :cancel_watch(event) { is_watched = false }
+    spec ready = pool.ready_notices()
+    act(edit pool, action)
+    proof still_ready(ready, pool.ready_notices(), notice)
+    if is_watched and not pool.has(event) {
+      is_watched = false
+      is_owed = last_value == notice.value
+      owed_since = pool.completed_cycles()
+    }
+  }
+
+  true
+}
+
+proof fn still_ready(before: [Notice<Int>], after: [Notice<Int>], notice: Notice<Int>) {
+  require is_prefix(before, after)
+  claim before.count(ready => identical(ready, notice))
+    <= after.count(ready => identical(ready, notice))
+
+  prove after == before + after[before.size..]
+}
+
+// A notice that's due is taken before that of any event that's reclaimed later.
+pub fn earlier_notices_come_first(
+  edit pool: Pool,
+  earlier: Notice<Int>,
+  later: Notice<Int>,
+  actions: [Action],
+) -> Bool {
+  proved require pool.times_due(earlier) > 0, pool.times_due(later) == 0
+  claim result
+
+  for action in actions {
+    invariant (pool.times_due(earlier) > 0 and pool.times_due(later) == 0)
+      or comes_first(pool.ready_notices(), earlier, later)
+
+    if action is :take_notice {
+      taken = pool.take_notice()
+      if taken == later { return false }
+      if taken == earlier { return true }
+    } else {
+      act(edit pool, action)
+    }
+  }
+
+  true
+}
+
+spec fn comes_first(notices: [Notice<Int>], earlier: Notice<Int>, later: Notice<Int>) -> Bool {
+  notices.find(earlier) is some(at) and not notices[..at + 1].has(later)
 }
 
 spec data Route { root: Size, path: List<Size> }

@@ -364,6 +364,7 @@ pub fn Treadmill.collect(edit self, dose: Size) -> Progress {
   // Checking a watch takes a step of the dose, and a cycle checks each one only once.
   spec checks = min(dose, (old self).watches_to_check())
   claim result.completed_cycle or @watches_to_check() == (old self).watches_to_check() - checks
+  claim @watches_to_check() <= @notices.capacity()
 
   claim @room_left() == (old self).room_left()
 
@@ -674,7 +675,7 @@ spec fn Treadmill.differs_only_in_watch(
     and every notice: Notice<T> { @times_due(notice) == before.times_due(notice) }
 }
 
-spec fn is_prefix<T: Exact>(start: [T], whole: [T]) -> Bool {
+internal spec fn is_prefix<T: Exact>(start: [T], whole: [T]) -> Bool {
   start.size <= whole.size and identical(whole[..start.size], start)
 }
 
