@@ -52,13 +52,15 @@ If a note holds something that you have to release, such as a sample's number, m
 ```stet
 import synth/treadmill { Treadmill }
 
+const watch_room = 100
+
 data Note { pitch: u8, sample: Int }
 
 fn release_sample(sample: Int) { Console.print("released sample {sample}") }
 
 fn main() {
   blank = Note { pitch: 0, sample: 0 }
-  var pool = Treadmill<Note, 2>.new(capacity: 1000, root_count: 16, blank, watch_room: 100)
+  var pool = Treadmill<Note, 2>.new(capacity: 1000, root_count: 16, blank, watch_room)
 
   note = pool.allocate(Note { pitch: 60, sample: 7 })
   pool.set_root(0, note)
@@ -67,7 +69,12 @@ fn main() {
   for block in 0..100 {
     if block == 50 { pool.set_root(0, none) }
     _ = pool.collect(8)
-    while pool.take_notice() is some(notice) { release_sample(notice.value.sample) }
+
+    // This takes every ready notice, since there can't be more than there's room for.
+    for _ in 0..watch_room {
+      notice = pool.take_notice() else break
+      release_sample(notice.value.sample)
+    }
   }
 }
 ```
