@@ -4,7 +4,7 @@ An incremental garbage collector for a synthesiser's note events, as a Stet pack
 It's a Baker treadmill. Every object sits on one circular list, in a free, unvisited, waiting or scanned stretch. Recoloring an object relinks it and never moves it, and the end of a cycle frees all the garbage at once by shifting boundaries.
 
 ## Using it
-Add the package with `stet add DIR synth/treadmill`, where DIR is this folder. Your first `stet prove` or release then repeats some of the package's proofs for your own type of pool, which takes about 20 seconds.
+Add the package with `stet add DIR synth/treadmill`, where DIR is this folder. Your first `stet prove` or release then repeats some of the package's proofs for your own type of pool, which takes about half a minute.
 
 ```stet
 import synth/treadmill { Treadmill }
@@ -114,15 +114,19 @@ bench/live_coding.stet passes 50 million notes through a pool of 100,000, while 
 
 The collector scans in batches, so that its cache misses overlap. It's fastest with a dose of hundreds of steps and many voices. With a small dose, or a single chain, it scans one event at a time.
 
+bench/notices.stet watches every one of 20 million notes, with the room of 130,432 and the dose of 636 from above. That takes about 2 seconds, and a dose typically takes 7 µs. Room that you don't use costs memory, but no steps.
+
 Each object counts how often it's been reused, so that a stale handle finds nothing. That count outgrows its 32-bit stamp after 8 million reuses in a small pool, half a million in the benchmark's, and fewer in a larger one. If all of a large pool's objects take turns, that's tens of billions of events, or 12 days of sound at 48,000 events a second in the benchmark's. It comes sooner if most of them are held for good. Every answer stays the same, but the pool then uses 8 bytes of each event that were idle, and the benchmark takes about a third longer.
 
 ## What's proved
-These hold for a pool of Ints with two links, of any capacity and with any number of roots, whatever you've done to it so far. The names are those of the claims' functions in proved.stet.
+These hold for a pool of Ints with two links, of any capacity and with any number of roots and any room for watches, whatever you've done to it so far. The names are those of the claims' functions in proved.stet.
 - **Nothing reachable is reclaimed or altered.** After a `collect`, every path from a root leads to the same event as before, with the same value (`reachable_events_survive`). Each root, and each link of an event that's still there, returns the same handle.
 - **Every object is on the ring exactly once,** in the stretch that its color says (`has_each_object_once`, in ring.stet).
-- **Garbage is free within two completed cycles.** That's proved for any group of events that nothing else refers to, such as all that are unreachable, as long as you store none of them again (`garbage_is_freed`).
-- **Cycles do complete.** However you edit the pool, a cycle ends once your doses add up to more than the roots and the events that were still to be scanned (`cycles_complete`).
+- **Garbage is free within two completed cycles.** That's proved for any group of events that nothing else refers to, such as all that are unreachable, as long as you store none of them again (`garbage_is_freed`). Watches and untaken notices make no difference.
+- **Cycles do complete.** However you edit the pool, a cycle ends once your doses add up to more than the roots, the watches that were still to be checked and the events that were still to be scanned (`cycles_complete`).
 - **A stale handle never finds anything again,** however often its object is reused (`stale_handles_stay_stale`). That covers the stamps' colors repeating and their counts filling up.
+- **Each event that's reclaimed while watched gives exactly one notice,** with its own handle and last value, and you get no other. It's ready once the next cycle has completed (`notices_come_exactly_once`).
+- A notice is taken before that of any event that's reclaimed in a later cycle (`earlier_notices_come_first`).
 - A new event outlives the cycle in which it was made (`new_events_outlive_their_cycle`).
 - Changing a value through `get` changes no other value, link or root (`retuning_changes_one_value`).
 - No call panics, unless its slot is out of range, memory runs out, or a count of cycles or reuses reaches 2^63 (`nothing_panics`, and `counts_last_until_their_limit` in proofs/stamps.stet).
@@ -132,7 +136,9 @@ Each call has its own claims too, in treadmill.stet. Those are also proved for t
 - `allocate` fails exactly when the census shows no free events, and then changes nothing. Otherwise it takes an object that no event was using, and its handle finds the value that it was given and no links. Every other event, link and root stays as it was.
 - `set_root` and `set_link` fail exactly when given a handle that `has` rejects, and then change nothing. Otherwise they store the target, and every value and every other root and link stays as it was.
 - `root` and `link` never return a stale handle.
-- `collect` takes exactly the steps of the plain collector in plain.stet, which scans one root or event at a time, so batches make no difference. It takes as many as its dose, or stops at the one that completes the cycle. A dose of 0 changes nothing.
+- `watch` and `cancel_watch` fail with `Reclaimed` exactly when `has` rejects the handle. Otherwise `watch` fails exactly when the event isn't watched and no room is left. A failure changes nothing, and a success changes only that event's watch. A new event is never watched.
+- The room left starts at `watch_room`. It only falls by one for each new watch, and only rises by one for each that's cancelled or whose notice is taken.
+- `collect` first spends one step on each watch that the cycle has yet to check, and those are never more than `watch_room`. Then it takes exactly the steps of the plain collector in plain.stet, which scans one root or event at a time, so batches make no difference. It takes as many as its dose, or stops at the one that completes the cycle. A dose of 0 changes nothing.
 - The census adds up to the capacity. Its free count only falls by one for each allocation, and only rises by the `freed` that `collect` reports.
 
 ### Where the proofs stop
@@ -141,10 +147,10 @@ Each call has its own claims too, in treadmill.stet. Those are also proved for t
 - Nothing says what a handle from another pool finds, beyond that it's an event in use or nothing.
 
 ## What's only tested
-- The rule for choosing a size, on generated queues and trees, and in the benchmarks.
-- That small doses and edits stay short however large the pool is. test/pauses.sh times every block while a pool of four million fills up, runs dry and is freed.
-- That a pool has all its memory once it's made, even when its stamps fill up (test/memory.sh).
-- What a program that imports the package can do. test/importer.sh builds the example above with no warnings, and proves and runs programs with 0, 1 and 9 links. It also checks that such a program can't forge a handle, go round the barrier or store a value that owns memory.
+- The rules for choosing a size, a room and a dose, on generated queues and trees, and in the benchmarks.
+- That small doses and edits stay short however large the pool is. test/pauses.sh times every block while a pool of four million fills up, runs dry and is freed, both with no watches and with nearly every event watched.
+- That a pool has all its memory once it's made, even when it has watches or its stamps fill up (test/memory.sh).
+- What a program that imports the package can do. test/importer.sh builds the examples above with no warnings, and proves and runs programs with 0, 1 and 9 links. It also checks that such a program can't forge a handle, go round the barrier or store a value that owns memory.
 
 The proved rules are tested as well, in case a claim says the wrong thing. The tests compare the pool with a plain graph and a plain collector after generated actions, try every state of two tiny pools, and pin the benchmarks' answers at full size.
 

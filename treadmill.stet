@@ -121,6 +121,7 @@ pub data Notice<T: Plain> { handle: Handle, value: T }
 
 // Makes a pool of free events and empty roots. This is the only call that uses the heap. The blank
 // value fills the memory of events that haven't been used yet, and is never returned.
+// `watch_room` is how many watches and untaken notices it can hold between them.
 pub fn Treadmill.new(
   capacity: Capacity,
   root_count: Size,
