@@ -318,8 +318,6 @@ proof fn still_ready(before: [Notice<Int>], after: [Notice<Int>], notice: Notice
   require is_prefix(before, after)
   claim before.count(ready => identical(ready, notice))
     <= after.count(ready => identical(ready, notice))
-
-  prove after == before + after[before.size..]
 }
 
 // A notice that's due is taken before that of any event that's reclaimed later.

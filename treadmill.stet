@@ -429,12 +429,7 @@ fn Treadmill.check_watches(edit self, dose: Size) -> Size {
   claim @watches.unchecked == old @watches.unchecked - result, @has_same_watches(old self)
 
   count = min(dose, @watches.unchecked)
-  for _done in 0..count {
-    invariant @watches.unchecked == old @watches.unchecked - _done
-    invariant _done > 0 or identical(self, old self), @has_same_watches(old self)
-
-    @check_watch(@watches.next_unchecked())
-  }
+  for _ in 0..count { @check_watch(@watches.next_unchecked()) }
 
   count
 }
