@@ -192,7 +192,7 @@ pub fn new_events_outlive_their_cycle(edit pool: Pool, value: Int, actions: [Act
 pub fn retuning_changes_one_value(edit pool: Pool, event: Handle, value: Int) {
   claim pool.get(event) == if (old pool).has(event) { some(value) } else { none }
   claim every other: Handle { other == event or pool.has_same_event(old pool, other) }
-  claim pool.as_plain() == (old pool).as_plain()
+  claim pool.as_plain() == (old pool).as_plain(), pool.room_left() == (old pool).room_left()
 
   if edit pool.get(event) is some(held) { held = value }
 }

@@ -73,8 +73,9 @@ pub type Treadmill<T: Plain, link_count> {
       }
     }
   }
-  // The census always adds up to the capacity.
+  // The census always adds up to the capacity, and the room for watches is fixed.
   claim every pub method except [get] { @census_total() == (old self).census_total() }
+  claim every pub method except [get] { @notices.capacity() == (old @notices).capacity() }
   // No other call starts or ends a watch, or changes which notices are due.
   claim every pub method except [get, collect, watch, cancel_watch, take_notice] {
     @has_same_watches(old self)
@@ -132,7 +133,8 @@ pub fn Treadmill.new(
   claim result.root_count() == root_count, result.completed_cycles() == 0
   claim every slot in 0..root_count { result.root(slot) is none }
   claim every handle: Handle { not result.has(handle) }
-  claim result.room_left() == watch_room, every notice: Notice<T> { result.times_due(notice) == 0 }
+  claim result.room_left() == watch_room, result.notices.capacity() == watch_room
+  claim every notice: Notice<T> { result.times_due(notice) == 0 }
 
   batch_size = min(capacity, max_targets / max(link_count, 1))
   blank_notice = Notice { handle: Handle { index: 1, generation: 0 }, value: blank }
@@ -337,6 +339,10 @@ pub fn Treadmill.take_notice(edit self) -> Notice<T>? {
   claim every notice: Notice<T> {
     @times_due(notice) == (old self).times_due(notice) - Int(identical(result, some(notice)))
   }
+
+  // Every event and root stays as it was.
+  claim @as_plain() == (old self).as_plain()
+  claim every handle: Handle { @has_same_event(old self, handle) }
 
   @notices.pop()
 }
@@ -663,7 +669,7 @@ spec fn Treadmill.differs_only_in_watch(
   event: Handle,
 ) -> Bool {
   @as_plain() == before.as_plain()
-    and identical(@values, before.values)
+    and (every other: Handle { @has_same_event(before, other) })
     and identical(@ready_notices(), before.ready_notices())
     and (every other: Handle {
       other == event or @is_watched(other) == before.is_watched(other)
