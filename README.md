@@ -150,7 +150,7 @@ Each call has its own claims too, in treadmill.stet. Those are also proved for t
 - The rules for choosing a size, a room and a dose, on generated queues and trees, and in the benchmarks.
 - That small doses and edits stay short however large the pool is. test/pauses.sh times every block while a pool of four million fills up, runs dry and is freed, both with no watches and with nearly every event watched.
 - That a pool has all its memory once it's made, even when it has watches or its stamps fill up (test/memory.sh).
-- What a program that imports the package can do. test/importer.sh builds the examples above with no warnings, and proves and runs programs with 0, 1 and 9 links. It also checks that such a program can't forge a handle, go round the barrier or store a value that owns memory.
+- What a program that imports the package can do. test/importer.sh builds, proves and runs the examples above with no warnings. It also checks that such a program can't forge a handle, go round the barrier or store a value that owns memory. test/shapes.sh proves and runs programs with 0, 1 and 9 links.
 
 The proved rules are tested as well, in case a claim says the wrong thing. The tests compare the pool with a plain graph and a plain collector after generated actions, try every state of two tiny pools, and pin the benchmarks' answers at full size.
 
