@@ -16,14 +16,21 @@ None.
 7. A handle to a reclaimed event finds nothing, and never the event that took its place.
 8. Each event that's reclaimed while watched gives me exactly one notice, with its own handle and
    last value. I never get any other notice.
+9. A copy starts with exactly its original's value and links, and making it changes no other value,
+   link, root or watch.
+10. A copy that fails changes nothing.
 
 ## Other rules
-- A new event always outlives the cycle in which it was made, and so the next `collect`, even if
-  nothing refers to it.
+- A new event, whether allocated or copied, always outlives the cycle in which it was made, and so
+  the next `collect`, even if nothing refers to it.
 - Garbage can be read, edited and stored again until it's collected, and its links still lead to
   whole events.
 - Storing an event in a root or a link counts as using it and all that it leads to, so their two
   cycles start again, even if it's stored in garbage. Watching it or cancelling its watch doesn't.
+- Copying an event, even garbage, stores each event that it links to, so their two cycles start
+  again. The original's don't, unless its links lead back to it.
+- A copy isn't watched, and takes up no room for watches.
+- Copying with a stale handle fails as reclaimed, even if the pool is dry too.
 - A notice is ready by the end of the cycle after the one that reclaimed its event, and comes before
   those of any later cycle. It waits until it's taken, and takes up its watch's room until then.
 - A cycle takes at most one step for each watch that it began with, not counting those whose
