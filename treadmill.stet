@@ -210,6 +210,18 @@ pub inline fn Treadmill.allocate(edit self, value: T) -> Handle fails PoolDry {
   Handle { index, generation: @ring.stamps.generation(index) }
 }
 
+// Makes an unwatched event with another's value and links. That allocates one event, and counts as
+// storing those that the original links to.
+pub fn Treadmill.copy(edit self, original: Handle) -> Handle fails Reclaimed | PoolDry {
+  value = @get(original) else fail Reclaimed { handle: original }
+  event = @allocate(value)
+
+  // This cycle won't scan a new event, so its links have to go through the barrier.
+  for slot in 0..link_count { @set_link(event, slot, @link(original, slot)) }
+
+  event
+}
+
 // Whether a handle's event is still in the pool. Garbage is, until it's collected.
 pub inline fn Treadmill.has(self, handle: Handle) -> Bool {
   @ring.stamps.has(handle.index, handle.generation)

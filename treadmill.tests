@@ -237,6 +237,25 @@ test "a notice has its own handle once its object has been reused millions of ti
   expect due[0].handle.generation < 0 and due[7].handle.generation > 0
 }
 
+test "a copy that fails changes nothing, at any point in a cycle" {
+  var pool = Pool.new(3, 1, 0, watch_room: 2)
+  original = add_phrase(edit pool, 2)[0]
+  gone = pool.allocate(9)
+  for event in [original, gone] { pool.watch(event) }
+  for _ in 0..2 { _ = finish_cycle(edit pool) }
+  _ = pool.collect(each(0..6))
+
+  before = pool
+  expect pool.copy(gone) fails Reclaimed { handle: gone }
+  expect are_same_pools(pool, before)
+
+  _ = pool.allocate(10)
+  dry = pool
+  expect pool.copy(gone) fails Reclaimed { handle: gone }
+  expect pool.copy(original) fails PoolDry {}
+  expect are_same_pools(pool, dry)
+}
+
 // A tiny pool has few enough states to visit them all, which covers histories of any length.
 // The counts only show that the search didn't stop early.
 test "every state of a pool of three events with one link keeps the rules" {
