@@ -308,6 +308,9 @@ fn successors<n>(pool: Treadmill<Int, n>) -> List<Treadmill<Int, n>> {
   found.push(changed(pool, (edit next) => { _ = next.collect(1) }))
   if pool.census().free > 0 {
     found.push(changed(pool, (edit next) => { _ = next.allocate(0) }))
+    for original in targets.filter_map(handle => handle) {
+      found.push(changed(pool, (edit next) => { _ = next.copy(original) }))
+    }
   }
 
   for target in targets {

@@ -9,6 +9,7 @@ const link_count = 2
 // A number picks one of the events still in the pool, whether it's reachable or garbage.
 type Action =
   | allocate
+  | copy(u8)
   | set_root(Bool, u8?)
   | set_link(u8, Bool, u8?)
   | retune(u8)
@@ -45,6 +46,7 @@ fn Trial.new(capacity: Int, room: Int = 0) -> Trial {
 fn Trial.act(edit self, action: Action) {
   match action {
     :allocate => @allocate()
+    :copy(pick) => if @picked(pick) is some(original) { @copy(original) }
     :set_root(is_second, pick) => {
       target = @picked(pick)
       @pool.set_root(Int(is_second), target)
@@ -85,6 +87,19 @@ fn Trial.allocate(edit self) {
   handle = @pool.allocate(@last_pitch)
   expect not @events.has(handle) and not @reclaimed.has(handle)
   @events[handle] = ModelEvent { pitch: @last_pitch, links: [none; link_count], needed_in: @cycles }
+}
+
+fn Trial.copy(edit self, original: Handle) {
+  for handle in @due.keys() { expect @pool.copy(handle) fails Reclaimed { handle } }
+  if @events.size == @capacity {
+    expect @pool.copy(original) fails PoolDry {}
+    return
+  }
+
+  handle = @pool.copy(original)
+  expect not @events.has(handle) and not @reclaimed.has(handle)
+  @events[handle] = ModelEvent { ..@event(original), needed_in: @cycles }
+  @note_needed(@event(handle).links)
 }
 
 fn Trial.watch(edit self, handle: Handle) {
@@ -217,11 +232,12 @@ test "a long session with watches keeps the rules" (seed: u32) {
 
 fn random_action(edit rng: random.Rng) -> Action {
   target = if rng.below(4) == 0 { none } else { some(u8(rng.below(256))) }
-  match rng.below(12) {
+  match rng.below(13) {
     0 | 1 => :allocate
     2 => :set_root(rng.below(2) == 0, target)
     3 => :retune(u8(rng.below(256)))
     4..=7 => :set_link(u8(rng.below(256)), rng.below(2) == 0, target)
+    8 => :copy(u8(rng.below(256)))
     else => :collect(rng.below(4))
   }
 }

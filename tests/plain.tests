@@ -47,6 +47,13 @@ fn PlainPool.set_link(edit self, source: Int, slot: Size, target: Int?) {
   @links[source][slot] = target
 }
 
+fn PlainPool.copy(edit self, original: Int) {
+  links = copy @links[original]
+  for target in links { @shade(target) }
+  @visited.add(@links.size)
+  @links.push(links)
+}
+
 fn PlainPool.collect(edit self, dose: Size) -> Progress {
   for step in 0..dose {
     if @roots_scanned < @roots.size {
@@ -93,6 +100,21 @@ fn Pair.allocate(edit self) -> Int? {
   event
 }
 
+fn Pair.copy(edit self, original: Int) {
+  handle = @handles[original]
+  if not @plain.has(original) {
+    expect @pool.copy(handle) fails Reclaimed { handle }
+  } else if @plain.census().free == 0 {
+    expect @pool.copy(handle) fails PoolDry {}
+  } else {
+    event = @pool.copy(handle)
+    expect @pool.get(event) == original
+    if edit @pool.get(event) is some(number) { number = @handles.size }
+    @handles.push(event)
+    @plain.copy(original)
+  }
+}
+
 fn Pair.set_root(edit self, slot: Size, target: Int?) {
   if @accepts(target) {
     @pool.set_root(slot, @handle(target))
@@ -134,7 +156,7 @@ fn Pair.pick(self, edit rng: random.Rng) -> Int? {
 }
 
 // Makes bursts of random edits, with a dose of a random size after each.
-fn random_session<n>(edit pair: Pair<n>, seed: u32) {
+fn random_session<n>(edit pair: Pair<n>, seed: u32, is_copying: Bool = false) {
   var rng = random.new(seed)
   capacity = pair.plain.capacity
   for _ in 0..24 {
@@ -143,6 +165,7 @@ fn random_session<n>(edit pair: Pair<n>, seed: u32) {
         for slot in 0..n { pair.set_link(event, slot, pair.pick(edit rng)) }
       }
 
+      if is_copying and pair.pick(edit rng) is some(original) { pair.copy(original) }
       pair.set_root(rng.below(pair.pool.root_count()), pair.pick(edit rng))
       if n > 0 and pair.pick(edit rng) is some(source) {
         pair.set_link(source, rng.below(n), pair.pick(edit rng))
@@ -165,6 +188,13 @@ test "so do those with no links, one link or many" (seed: u32) {
   random_session(edit bare, seed)
   random_session(edit chained, seed)
   random_session(edit dense, seed)
+}
+
+test "so do those whose events are copied" (seed: u32) {
+  var bare = Pair<0>.new(7, 1), paired = Pair<2>.new(100, 10), dense = Pair<9>.new(60, 2)
+  random_session(edit bare, seed, is_copying: true)
+  random_session(edit paired, seed, is_copying: true)
+  random_session(edit dense, seed, is_copying: true)
 }
 
 // With more than 256 links, events aren't scanned in batches. With more than 2,048, nor are roots.
