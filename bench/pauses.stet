@@ -1,6 +1,6 @@
 // Checks that no audio block pays for the size of the pool. The claims count a dose in steps, and
 // would all still hold if a step, an edit or an allocation went over every object.
-import treadmill { Treadmill }
+import treadmill { Handle, Treadmill }
 
 const capacity = 1 << 22
 const events_per_block = 16
@@ -20,13 +20,21 @@ const run_count = 5
 
 type Pool = Treadmill<Int, 2>
 
-fn audio_block(edit pool: Pool, block: Int, is_watching: Bool) -> Size {
+// A third session is like the first, but makes each event by copying the one before it.
+type Session = plain | watching | copying
+
+fn new_event(edit pool: Pool, pitch: Int, session: Session) -> Handle {
+  if session == :copying and pool.root(0) is some(newest) { return pool.copy(newest) }
+  pool.allocate(pitch)
+}
+
+fn audio_block(edit pool: Pool, block: Int, session: Session) -> Size {
   if block >= blocks_held { pool.set_root(0, none) }
   for pitch in 0..events_per_block {
-    event = pool.allocate(pitch) catch _ { break }
+    event = new_event(edit pool, pitch, session) catch _ { break }
     pool.set_link(event, pitch % 2, pool.root(0))
     pool.set_root(0, event)
-    if is_watching {
+    if session == :watching {
       if pool.room_left() == 0 { _ = pool.take_notice() }
       pool.watch(event)
       if pitch == 0 { pool.cancel_watch(event) }
@@ -37,11 +45,12 @@ fn audio_block(edit pool: Pool, block: Int, is_watching: Bool) -> Size {
 }
 
 // Plays the whole session, and lowers each block's time if this run beats it.
-fn time_blocks(edit best: [Duration], is_watching: Bool) {
+fn time_blocks(edit best: [Duration], session: Session) {
+  is_watching = session == :watching
   var pool = Pool.new(capacity, 1, 0, if is_watching { watch_room } else { 0 }), most_freed = 0
   for block, edit time in best {
     start = Clock.monotonic()
-    most_freed = max(most_freed, audio_block(edit pool, block, is_watching))
+    most_freed = max(most_freed, audio_block(edit pool, block, session))
     time = min(time, Clock.monotonic() - start)
   }
 
@@ -64,10 +73,12 @@ fn time_one_pass() -> Duration {
 }
 
 fn main() {
-  var best = List.filled(2 * block_count, 1h), one_pass = 1h
+  var best = List.filled(Session.all.size * block_count, 1h), one_pass = 1h
   for _ in 0..run_count {
-    time_blocks(edit best[..block_count], is_watching: false)
-    time_blocks(edit best[block_count..], is_watching: true)
+    for at, session in Session.all {
+      time_blocks(edit best[at * block_count..(at + 1) * block_count], session)
+    }
+
     one_pass = min(one_pass, time_one_pass())
   }
 
