@@ -111,6 +111,13 @@ pub spec fn Collector.with_object(self, index: u32, links: List<u32>) -> Collect
   Collector { ..self, marks, links: @links.with_item_at(index, links) }
 }
 
+pub spec fn Collector.with_copy(self, index: u32, original: u32) -> Collector {
+  require index < @marks.colors.size, index < @links.size
+
+  added = @with_object(index, @links_of(original))
+  Collector { ..added, marks: added.marks.shade_all(@links_of(original)) }
+}
+
 pub spec fn Collector.with_root(self, slot: Int, target: u32) -> Collector {
   require 0 <= slot < @roots.size
 

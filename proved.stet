@@ -12,6 +12,7 @@ pub fn audio_block(edit pool: Pool, handle: Handle, slot: Size, dose: Size) {
   claim terminates
 
   event = pool.allocate(pool.get(handle) else 0)
+  _ = pool.copy(handle)
   pool.set_link(event, slot, pool.link(handle, slot))
   pool.set_root(slot, pool.root(slot))
   pool.watch(event)

@@ -213,11 +213,63 @@ pub inline fn Treadmill.allocate(edit self, value: T) -> Handle fails PoolDry {
 // Makes an unwatched event with another's value and links. That allocates one event, and counts as
 // storing those that the original links to.
 pub fn Treadmill.copy(edit self, original: Handle) -> Handle fails Reclaimed | PoolDry {
+  claim if not (old self).has(original) {
+    fails Reclaimed
+  } else if (old self).census().free == 0 {
+    fails PoolDry
+  } else {
+    succeeds and @census().free == (old self).census().free - 1
+  }
+
+  claim if fails { identical(self, old self) }
+  claim if succeeds {
+    identical(@get(result), (old self).get(original)) and not @is_watched(result)
+  }
+
+  claim if succeeds {
+    every slot in 0..link_count { @link(result, slot) == (old self).link(original, slot) }
+  }
+
+  // Every other event and root stays as it was, and the type's claims say the same of the watches.
+  claim if succeeds {
+    every other: Handle { other == result or @has_same_event(old self, other) }
+  }
+
+  claim every slot in 0..@root_count() { @root(slot) == (old self).root(slot) }
+  claim if succeeds {
+    @as_plain() == (old self).as_plain().with_copy(result.index, original.index)
+  }
+
+  // Its handle has never been returned before.
+  claim if succeeds {
+    result.index < @values.size
+      and not (old self).has_issued(result)
+      and @ring.stamps.generations
+        == (old @ring.stamps.generations).with_item_at(result.index, result.generation)
+  }
+
   value = @get(original) else fail Reclaimed { handle: original }
   event = @allocate(value)
+  spec bare = self
+  spec links = @link_lists[original.index]
 
   // This cycle won't scan a new event, so its links have to go through the barrier.
-  for slot in 0..link_count { @set_link(event, slot, @link(original, slot)) }
+  for slot in 0..link_count {
+    invariant @ring.marks() == bare.ring.marks().shade_all(links[..slot])
+    invariant @link_lists
+      == bare.link_lists.with_item_at(event.index, links[..slot] + no_links(link_count - slot))
+
+    target = @link(original, slot)
+    spec marks = @ring.marks()
+    proof {
+      shade_all_visits(bare.ring.marks(), links[..slot])
+      prove marks.colors[event.index] == :visited
+      prove object_of(target) == links[slot]
+    }
+
+    @set_link(event, slot, target)
+    prove @ring.marks() == marks.shade(links[slot])
+  }
 
   event
 }
