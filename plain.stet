@@ -113,8 +113,10 @@ pub spec fn Collector.with_object(self, index: u32, links: List<u32>) -> Collect
 
 pub spec fn Collector.with_copy(self, index: u32, original: u32) -> Collector {
   require index < @marks.colors.size, index < @links.size
+  claim result.marks.colors.get(index) == :visited
 
   added = @with_object(index, @links_of(original))
+  proof shade_all_visits(added.marks, @links_of(original))
   Collector { ..added, marks: added.marks.shade_all(@links_of(original)) }
 }
 

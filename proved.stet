@@ -25,6 +25,7 @@ pub fn audio_block(edit pool: Pool, handle: Handle, slot: Size, dose: Size) {
 // All that a host can do to a pool.
 pub type Action =
   | allocate(Int)
+  | copy(Handle)
   | retune(Handle, Int)
   | set_root(Size, Handle?)
   | set_link(Handle, Size, Handle?)
@@ -35,16 +36,14 @@ pub type Action =
 
 // The host carries on if an action is refused, and leaves out one whose slot doesn't exist.
 fn act(edit pool: Pool, action: Action) {
-  claim pool.keeps_doomed(old pool, stored_by(action))
+  claim pool.keeps_doomed(old pool, stored_by(old pool, action))
   claim pool.completed_cycles() >= (old pool).completed_cycles()
   spec checks = min(dose_of(action), (old pool).watches_to_check())
   claim pool.completed_cycles() > (old pool).completed_cycles()
     or (pool.watches_to_check() <= (old pool).watches_to_check() - checks
       and pool.most_steps_left() == (old pool).most_steps_left() - (dose_of(action) - checks))
   claim every event: Handle {
-    every cycle: Int {
-      if (old pool).is_safe_through(event, cycle) { pool.is_safe_through(event, cycle) }
-    }
+    pool.last_safe_cycle(event) >= (old pool).last_safe_cycle(event)
   }
 
   claim keeps_notices(old pool, action, pool)
@@ -55,6 +54,10 @@ fn act(edit pool: Pool, action: Action) {
     :allocate(value) => {
       _event = pool.allocate(value) catch _ { return }
       proof treadmill.doomed_after_allocate(pool, before, _event)
+    }
+    :copy(original) => {
+      _event = pool.copy(original) catch _ { return }
+      proof treadmill.doomed_after_copy(pool, before, original, _event)
     }
     :retune(handle, value) => if edit pool.get(handle) is some(held) { held = value }
     :set_root(slot, target) => if slot < pool.root_count() {
@@ -108,10 +111,12 @@ spec fn is_watched_after(pool: Pool, action: Action, event: Handle, was_watched:
   }
 }
 
-spec fn stored_by(action: Action) -> Handle? {
+// What an action would store in roots or links. A copy stores its original's links.
+fn stored_by(pool: Pool, action: Action) -> [Handle?; 2] {
   match action {
-    :set_root(_, target) | :set_link(_, _, target) => target
-    else => none
+    :set_root(_, target) | :set_link(_, _, target) => [target, none]
+    :copy(original) => ([pool.link(original, 0), pool.link(original, 1)]) catch _ { [none, none] }
+    else => [none, none]
   }
 }
 
@@ -181,7 +186,23 @@ pub fn new_events_outlive_their_cycle(edit pool: Pool, value: Int, actions: [Act
 
   event = pool.allocate(value)
   for action in actions {
-    invariant pool.is_safe_through(event, next_cycle)
+    invariant pool.last_safe_cycle(event) >= next_cycle
+
+    act(edit pool, action)
+  }
+
+  event
+}
+
+// So does a copy.
+pub fn copies_outlive_their_cycle(edit pool: Pool, original: Handle, actions: [Action]) -> Handle {
+  spec next_cycle = (old pool).completed_cycles() + 1
+  claim fails == (not (old pool).has(original) or (old pool).census().free == 0)
+  claim if succeeds and pool.completed_cycles() <= next_cycle { pool.has(result) }
+
+  event = pool.copy(original)
+  for action in actions {
+    invariant pool.last_safe_cycle(event) >= next_cycle
 
     act(edit pool, action)
   }
@@ -227,10 +248,6 @@ pub fn stale_handles_stay_stale(
 // Garbage is free within two completed cycles, whatever the host does short of storing it again.
 pub fn garbage_is_freed(edit pool: Pool, garbage: [Handle], actions: [Action]) {
   proved require pool.is_cut_off(garbage)
-  proved require every action in actions {
-    stored_by(action) is not some(event) or not garbage.has(event)
-  }
-
   claim if pool.completed_cycles() >= (old pool).completed_cycles() + 2 {
     every event in garbage { not pool.has(event) }
   }
@@ -239,6 +256,10 @@ pub fn garbage_is_freed(edit pool: Pool, garbage: [Handle], actions: [Action]) {
   proof treadmill.cut_off_is_doomed(pool, garbage)
   for action in actions {
     invariant pool.has_doomed(garbage, since)
+
+    if stored_by(pool, action).any(target => target is some(event) and garbage.has(event)) {
+      continue
+    }
 
     act(edit pool, action)
   }

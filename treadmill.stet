@@ -757,11 +757,10 @@ spec fn Treadmill.census_total(self) -> Int {
   census.free + census.unvisited + census.waiting + census.scanned
 }
 
-// Whether an event can't be freed before a given cycle ends, unless that cycle already has.
-internal spec fn Treadmill.is_safe_through(self, handle: Handle, cycle: Int) -> Bool {
-  @completed_cycles() > cycle
-    or (@has(handle)
-      and cycle <= @completed_cycles() + Int(@ring.stamps.colors.get(handle.index) == :visited))
+// The last cycle that an event is sure to be in the pool for. If it's gone, that's already ended.
+internal spec fn Treadmill.last_safe_cycle(self, handle: Handle) -> Int {
+  if not @has(handle) { return @completed_cycles() - 1 }
+  @completed_cycles() + Int(@ring.stamps.colors.get(handle.index) == :visited)
 }
 
 // Whether a handle's object has reached its generation, so that it can't be a later event's.

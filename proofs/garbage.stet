@@ -50,6 +50,15 @@ proof fn doomed_after_steps(plain: Collector, group: [Bool], since: Int, steps: 
   }
 }
 
+proof fn doomed_with_copy(plain: Collector, group: [Bool], since: Int, index: u32, original: u32) {
+  require plain.is_sound(), is_doomed(plain, group, since), no_event < index < group.size
+  require every target in plain.links_of(original) { not is_among(group, target) }
+  claim is_doomed(plain.with_copy(index, original), group.with_item_at(index, false), since)
+
+  spec links = plain.links_of(original)
+  shade_all_visits(plain.with_object(index, links).marks, links)
+}
+
 // The objects that some events have, or had last. One leaves the group when it's reused.
 spec fn objects_of(generations: [Int], events: [Handle]) -> List<Bool> {
   opaque
@@ -91,16 +100,16 @@ internal proof fn cut_off_is_doomed(pool: Pool, events: [Handle]) {
   }
 }
 
-// Whether every group that was doomed still is, unless it has the event that was just stored.
+// Whether every group that was doomed still is, unless it has an event that was just stored.
 internal spec fn Treadmill.keeps_doomed(
   self,
   before: Treadmill<T, link_count>,
-  stored: Handle?,
+  stored: [Handle?],
 ) -> Bool {
   every events: List<Handle> {
     every since: Int {
       not before.has_doomed(events, since)
-        or (stored is some(event) and events.has(event))
+        or (any target in stored { target is some(event) and events.has(event) })
         or @has_doomed(events, since)
     }
   }
@@ -111,7 +120,7 @@ internal spec fn Treadmill.keeps_doomed(
 internal proof fn doomed_after_collect(pool: Pool, before: Pool, steps: Int) {
   require pool.ring.stamps.generations == before.ring.stamps.generations
   require pool.as_plain() == before.as_plain().after(steps)
-  claim pool.keeps_doomed(before, none)
+  claim pool.keeps_doomed(before, [])
 
   prove every events: List<Handle> {
     every since: Int {
@@ -131,7 +140,7 @@ internal proof fn doomed_after_set_root(pool: Pool, before: Pool, slot: Size, ta
   require pool.ring.stamps.generations == before.ring.stamps.generations
   require slot < before.root_count(), target is not some(event) or before.has(event)
   require pool.as_plain() == before.as_plain().with_root(slot, object_of(target))
-  claim pool.keeps_doomed(before, target)
+  claim pool.keeps_doomed(before, [target])
 }
 
 internal proof fn doomed_after_set_link(
@@ -144,7 +153,7 @@ internal proof fn doomed_after_set_link(
   require pool.ring.stamps.generations == before.ring.stamps.generations
   require slot < 2, before.has(source), target is not some(event) or before.has(event)
   require pool.as_plain() == before.as_plain().with_link(source.index, slot, object_of(target))
-  claim pool.keeps_doomed(before, target)
+  claim pool.keeps_doomed(before, [target])
 }
 
 internal proof fn doomed_after_allocate(pool: Pool, before: Pool, event: Handle) {
@@ -152,7 +161,7 @@ internal proof fn doomed_after_allocate(pool: Pool, before: Pool, event: Handle)
   require pool.ring.stamps.generations
     == before.ring.stamps.generations.with_item_at(event.index, event.generation)
   require pool.as_plain() == before.as_plain().with_object(event.index, no_links(2))
-  claim pool.keeps_doomed(before, none)
+  claim pool.keeps_doomed(before, [])
 
   prove every events: List<Handle> {
     every since: Int {
@@ -161,5 +170,27 @@ internal proof fn doomed_after_allocate(pool: Pool, before: Pool, event: Handle)
   } by {
     prove objects_of(pool.ring.stamps.generations, events)
       == objects_of(before.ring.stamps.generations, events).with_item_at(event.index, false)
+  }
+}
+
+internal proof fn doomed_after_copy(pool: Pool, before: Pool, original: Handle, event: Handle) {
+  require before.has(original), event.index < before.values.size, not before.has_issued(event)
+  require pool.ring.stamps.generations
+    == before.ring.stamps.generations.with_item_at(event.index, event.generation)
+  require pool.as_plain() == before.as_plain().with_copy(event.index, original.index)
+  claim pool.keeps_doomed(before, [before.link(original, 0), before.link(original, 1)])
+
+  prove every events: List<Handle> {
+    every since: Int {
+      if before.has_doomed(events, since) and every slot in 0..2 {
+        before.link(original, slot) is not some(target) or not events.has(target)
+      } {
+        pool.has_doomed(events, since)
+      }
+    }
+  } by {
+    spec group = objects_of(before.ring.stamps.generations, events)
+    prove objects_of(pool.ring.stamps.generations, events) == group.with_item_at(event.index, false)
+    doomed_with_copy(before.as_plain(), group, since, event.index, original.index)
   }
 }
