@@ -68,7 +68,8 @@ expect_refused not-listed '_ = ring.Ring.new(4)' 'import synth/treadmill/ring'
 expect_refused unmet-trait '_ = Treadmill<Text, 2>.new(4, 1, "")'
 
 # A slot that's out of range panics, and doesn't reach the next event's links.
-write_program '[call] = Env.args() else return
+write_program '_ = pool.copy(event)
+  [call] = Env.args() else return
   match call.to_int() {
     some(0) => pool.set_link(event, Env.args().size + 1, event)
     some(1) => _ = pool.link(event, Env.args().size + 1)

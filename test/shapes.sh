@@ -29,11 +29,13 @@ fn main() {
   Console.print("{pool.root(0) == event} {pool.get(event)?.hertz else 0.0} {pool.has(echo)}")
   _ = pool.collect(8)
   Console.print("{pool.take_notice()?.value.hertz else 0.0}")
+  repeat = pool.copy(event)
+  Console.print("{pool.get(repeat)?.hertz else 0.0}")
 }
 END
   stet prove
   stet build -o tmp/shape
 
   # A handle inside a value doesn't keep its event.
-  test "$(tmp/shape)" = "$(printf 'true 220 false\n880')"
+  test "$(tmp/shape)" = "$(printf 'true 220 false\n880\n220')"
 done
