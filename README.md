@@ -33,14 +33,16 @@ fn main() {
 | Call | What it does |
 |-|-|
 | `allocate(value)` | Makes an event and returns its handle, or fails with `PoolDry`. |
+| `copy(handle)` | Makes an event with the same value and links, and returns its handle. It fails with `Reclaimed` if the handle is stale, or else with `PoolDry` if the pool is dry. |
 | `get(handle)`, `has(handle)` | Return the event's value, which you can change in place, and whether it's still there. |
 | `root(slot)`, `set_root(slot, target)` | Read and write a root. A target is a handle or `none`. |
 | `link(source, slot)`, `set_link(source, slot, target)` | Read and write one of an event's links. |
 | `collect(dose)` | Does up to `dose` steps, and stops early if it completes a cycle. A step checks one watch, scans one root, scans one event or completes the cycle. |
 | `census()`, `completed_cycles()`, `root_count()` | Return each stretch's length, the number of cycles so far, and the number of roots. |
 
-- **Only roots and links keep an event.** A handle in a variable, or inside an event's value, doesn't. So link a new event from a root before the next `collect`. The barrier is built into `set_root` and `set_link`, and you can call them at any point in a cycle.
+- **Only roots and links keep an event.** A handle in a variable, or inside an event's value, doesn't. So link a new event from a root before the next `collect`. The barrier is built into `set_root`, `set_link` and `copy`, and you can call them at any point in a cycle.
 - **A stale handle is harmless.** Once its event is reclaimed, `get` returns none, and the calls on roots and links fail with `Reclaimed`. But nothing ties a handle to its pool, and in another it can find an unrelated event. So if you replace a pool, drop its handles too.
+- **A copy is one new event.** Its links lead to the same events as its original's, so if that links to itself, the copy links to the original. It isn't watched, and nothing refers to it until you store it. Copying counts as storing the events that it links to, even if they were garbage.
 - You can compare handles with `==`, and use them as a Map's keys.
 - A value can be of any type that owns no memory. A slot that's out of range is a bug in the caller, and panics.
 
@@ -89,6 +91,7 @@ fn main() {
 - **A watch takes up room until it's cancelled or its notice is taken.** `watch_room` may exceed the capacity, and is 0 if you leave it out.
 - **A watch doesn't keep its event.** Once that's reclaimed, `watch` and `cancel_watch` fail with `Reclaimed`, and its notice stays due.
 - **A notice can be a cycle late.** It's ready by the end of the cycle after the one that reclaimed its event, and those from earlier cycles come first. So to get every sample back, clear the roots and complete three more cycles.
+- **A copy isn't watched,** though it holds the same sample as its original. If it may outlive that, watch it too, and release the sample after the last of their notices.
 - A notice waits for as long as you leave it, even if its event's memory is reused.
 
 ## Choosing a size and a dose
@@ -96,6 +99,8 @@ Suppose that at most `reachable` events are reachable at any `collect`, that you
 
     blocks_per_cycle = (root_count + reachable + 1) / dose, rounded up
     capacity         = reachable + 2 * per_block * blocks_per_cycle
+
+A copy counts as allocating one event, and as storing each that it links to.
 
 Each watch adds a step to a cycle, so with watches, count `watch_room` in that sum too. The room that you need depends in turn on the cycle's length, so it's easiest to choose `blocks_per_cycle` and work out the rest.
 
@@ -122,24 +127,25 @@ Each object counts how often it's been reused, so that a stale handle finds noth
 These hold for a pool of Ints with two links, of any capacity and with any number of roots and any room for watches, whatever you've done to it so far. The names are those of the claims' functions in proved.stet.
 - **Nothing reachable is reclaimed or altered.** After a `collect`, every path from a root leads to the same event as before, with the same value (`reachable_events_survive`). Each root, and each link of an event that's still there, returns the same handle.
 - **Every object is on the ring exactly once,** in the stretch that its color says (`has_each_object_once`, in ring.stet).
-- **Garbage is free within two completed cycles.** That's proved for any group of events that nothing else refers to, such as all that are unreachable, as long as you store none of them again (`garbage_is_freed`). Watches and untaken notices make no difference.
+- **Garbage is free within two completed cycles.** That's proved for any group of events that nothing else refers to, such as all that are unreachable, as long as you store none of them again, and copy no event that links to one (`garbage_is_freed`). Other copies, watches and untaken notices make no difference.
 - **Cycles do complete.** However you edit the pool, a cycle ends once your doses add up to more than the roots, the watches that were still to be checked and the events that were still to be scanned (`cycles_complete`).
 - **A stale handle never finds anything again,** however often its object is reused (`stale_handles_stay_stale`). That covers the stamps' colors repeating and their counts filling up.
 - **Each event that's reclaimed while watched gives exactly one notice,** with its own handle and last value, and you get no other. It's ready once the next cycle has completed (`notices_come_exactly_once`).
 - A notice is taken before that of any event that's reclaimed in a later cycle (`earlier_notices_come_first`).
-- A new event outlives the cycle in which it was made (`new_events_outlive_their_cycle`).
+- A new event outlives the cycle in which it was made (`new_events_outlive_their_cycle`, `copies_outlive_their_cycle`).
 - Changing a value through `get` changes no other value, link or root (`retuning_changes_one_value`).
 - No call panics, unless its slot is out of range, memory runs out, or a count of cycles or reuses reaches 2^63 (`nothing_panics`, and `counts_last_until_their_limit` in proofs/stamps.stet).
 - Once a pool is made, no call allocates or frees heap memory, or loops forever (`audio_block`).
 
 Each call has its own claims too, in treadmill.stet. Those are also proved for the calls that the demo and the benchmarks make, on pools with other values and with one, two or eight links.
 - `allocate` fails exactly when the census shows no free events, and then changes nothing. Otherwise it takes an object that no event was using, and its handle finds the value that it was given and no links. Every other event, link and root stays as it was.
+- `copy` fails with `Reclaimed` exactly when `has` rejects the handle, and otherwise with `PoolDry` exactly when the census shows no free events. A failure changes nothing. A success returns a new handle, which finds the original's value and links, and isn't watched. Every other value, link, root and watch stays as it was.
 - `set_root` and `set_link` fail exactly when given a handle that `has` rejects, and then change nothing. Otherwise they store the target, and every value and every other root and link stays as it was.
 - `root` and `link` never return a stale handle.
 - `watch` and `cancel_watch` fail with `Reclaimed` exactly when `has` rejects the handle. Otherwise `watch` fails exactly when the event isn't watched and no room is left. A failure changes nothing, and a success changes only that event's watch. A new event is never watched.
 - The room left starts at `watch_room`. It only falls by one for each new watch, and only rises by one for each that's cancelled or whose notice is taken.
 - `collect` first spends one step on each watch that the cycle has yet to check, and those are never more than `watch_room`. Then it takes exactly the steps of the plain collector in plain.stet, which scans one root or event at a time, so batches make no difference. It takes as many as its dose, or stops at the one that completes the cycle. A dose of 0 changes nothing.
-- The census adds up to the capacity. Its free count only falls by one for each allocation, and only rises by the `freed` that `collect` reports.
+- The census adds up to the capacity. Its free count only falls by one for each allocation or copy, and only rises by the `freed` that `collect` reports.
 
 ### Where the proofs stop
 - A pool of any other type or number of links runs the same generic code, but isn't covered.
@@ -148,7 +154,7 @@ Each call has its own claims too, in treadmill.stet. Those are also proved for t
 
 ## What's only tested
 - The rules for choosing a size, a room and a dose, on generated queues and trees, and in the benchmarks.
-- That small doses and edits stay short however large the pool is. test/pauses.sh times every block while a pool of four million fills up, runs dry and is freed, both with no watches and with nearly every event watched.
+- That small doses, edits and copies stay short however large the pool is. test/pauses.sh times every block while a pool of four million fills up, runs dry and is freed, with no watches, with nearly every event watched and with nearly every event a copy.
 - That a pool has all its memory once it's made, even when it has watches or its stamps fill up (test/memory.sh).
 - What a program that imports the package can do. test/importer.sh builds, proves and runs the examples above with no warnings. It also checks that such a program can't forge a handle, go round the barrier or store a value that owns memory. test/shapes.sh proves and runs programs with 0, 1 and 9 links.
 
