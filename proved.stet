@@ -62,6 +62,8 @@ fn act(edit pool: Pool, action: Action) {
     :retune(handle, value) => if edit pool.get(handle) is some(held) { held = value }
     :set_root(slot, target) => if slot < pool.root_count() {
       pool.set_root(slot, target) catch _ { return }
+
+      // Only the group that has the target can be saved by this.
       proof treadmill.doomed_after_set_root(pool, before, slot, target)
     }
     :set_link(source, slot, target) => if slot < 2 {

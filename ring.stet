@@ -229,6 +229,7 @@ fn relink_all(
 
   var next = before
   for at, index in objects {
+    // Every object keeps a position of its own.
     invariant positions.size == nodes.size, is_numbering(positions)
     invariant Gap { positions, start: end - at, end }.fits(nodes)
     invariant next == if at == 0 { before } else { objects[at - 1] }

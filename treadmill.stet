@@ -261,6 +261,8 @@ pub fn Treadmill.copy(edit self, original: Handle) -> Handle fails Reclaimed | P
 
     target = @link(original, slot)
     spec marks = @ring.marks()
+
+    // Without these steps the proof takes a long search, which each importer would have to repeat.
     proof {
       shade_all_visits(bare.ring.marks(), links[..slot])
       prove marks.colors[event.index] == :visited
