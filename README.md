@@ -126,10 +126,10 @@ Each object counts how often it's been reused, so that a stale handle finds noth
 ## What's proved
 These hold for a pool of Ints with two links, of any capacity and with any number of roots and any room for watches, whatever you've done to it so far. The names are those of the claims' functions in proved.stet.
 - **Nothing reachable is reclaimed or altered.** After a `collect`, every path from a root leads to the same event as before, with the same value (`reachable_events_survive`). Each root, and each link of an event that's still there, returns the same handle.
-- **Every object is on the ring exactly once,** in the stretch that its color says (`has_each_object_once`, in ring.stet).
-- **Garbage is free within two completed cycles.** That's proved for any group of events that nothing else refers to, such as all that are unreachable, as long as you store none of them again, and copy no event that links to one (`garbage_is_freed`). Other copies, watches and untaken notices make no difference.
-- **Cycles do complete.** However you edit the pool, a cycle ends once your doses add up to more than the roots, the watches that were still to be checked and the events that were still to be scanned (`cycles_complete`).
-- **A stale handle never finds anything again,** however often its object is reused (`stale_handles_stay_stale`). That covers the stamps' colors repeating and their counts filling up.
+- **Every object is on the ring exactly once,** in one of the four stretches (`has_each_object_once`, in ring.stet).
+- **Garbage is free within two completed cycles.** That's proved for any group of events that nothing else refers to, such as all that are unreachable (`garbage_is_freed`). It holds as long as you don't store one of them again, even in other garbage, or copy an event that links to one. Watches and untaken notices make no difference.
+- **Cycles do complete.** However you edit the pool, a cycle ends once your doses add up to more than the number of roots, unchecked watches and unscanned events, garbage included (`cycles_complete`).
+- **A stale handle never finds anything again,** however long the pool runs and however often the event's memory is reused (`stale_handles_stay_stale`).
 - **Each event that's reclaimed while watched gives exactly one notice,** with its own handle and last value, and you get no other. It's ready once the next cycle has completed (`notices_come_exactly_once`).
 - A notice is taken before that of any event that's reclaimed in a later cycle (`earlier_notices_come_first`).
 - A new event outlives the cycle in which it was made (`new_events_outlive_their_cycle`, `copies_outlive_their_cycle`).
@@ -148,9 +148,9 @@ Each call has its own claims too, in treadmill.stet. Those are also proved for t
 - The census adds up to the capacity. Its free count only falls by one for each allocation or copy, and only rises by the `freed` that `collect` reports.
 
 ### Where the proofs stop
-- A pool of any other type or number of links runs the same generic code, but isn't covered.
+- The first list is only proved for Ints with two links, and the second for those and the demo's and benchmarks' pools. A pool of your own notes runs the same generic code, but your `stet prove` repeats only some of the proofs for it.
 - A dose is counted in steps. The time that a step takes is only tested and measured.
-- Nothing says what a handle from another pool finds, beyond that it's an event in use or nothing.
+- The rules about handles are for the pool that made them. In another pool, even one that replaces it, a handle can find an unrelated event.
 
 ## What's only tested
 - The rules for choosing a size, a room and a dose, on generated queues and trees, and in the benchmarks.
