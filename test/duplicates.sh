@@ -29,7 +29,7 @@ fn main() {
 }
 END
   if stet build --dev -o tmp/host > tmp/report.txt 2>&1 ||
-    ! grep -q "error: $1:.*\(be copied\|can copy\)" tmp/report.txt; then
+    ! grep -q "error: $1:" tmp/report.txt; then
     echo "This wasn't refused as $1: $2"
     cat tmp/report.txt
     status=1
@@ -53,5 +53,34 @@ expect_refused use-after-move 'var undo = List<Pool>()
 expect_refused use-after-move 'var sampler = Sampler { pool }
   pool.set_root(0, note)
   _ = sampler.pool.collect(1000)'
+
+# Generic code can only duplicate a type that says `Copy`, so this covers every library's calls, for
+# pools of any shape and for whatever holds one.
+for type in 'Pool' 'Treadmill<F32?, 0>' 'Treadmill<[u8; 3], 9>' 'Sampler' 'Pool?' '(Int, Pool)' \
+  '[Pool; 2]' 'List<Pool>' 'Deque<Pool>' 'Map<Int, Pool>' 'Box<Pool>' 'Undo'; do
+  expect_refused unmet-trait "needs_copy(List<$type>())" 'type Undo = nothing | saved(Pool)
+fn needs_copy<T: Copy>(_items: [T]) {}'
+done
+
+# These are the other ways in which Stet would copy a value without being asked.
+expect_refused use-after-move 'var saved = pool
+  _ = (pool.collect(1000), saved.collect(1000))
+  _ = Sampler { pool: saved }'
+expect_refused use-after-move 'finish(pool)
+  _ = pool.collect(1000)' 'fn finish(take pool: Pool) { _ = pool.collect(1000) }'
+expect_refused use-after-move 'var quiet = Sampler { pool }
+  var loud = Sampler { ..quiet, volume: 9 }
+  _ = (quiet.pool.collect(1000), loud.pool.collect(1000))'
+expect_refused borrow-conflict 'saved = pool
+  _ = pool.collect(1000)
+  _ = saved.census()'
+expect_refused take-needed 'var pool_again = pool_of(Sampler { pool })
+  _ = pool_again.collect(1000)' 'fn pool_of(sampler: Sampler) -> Pool { sampler.pool }'
+expect_refused move-borrowed 'var pools = List.filled_by(2, _ => pool)
+  _ = pools[0].collect(1000)'
+expect_refused move-borrowed 'frozen = Frozen.of(pool)
+  var sampler = Sampler { pool: frozen.value }
+  _ = (sampler.pool.collect(1000), frozen.census())'
+expect_refused const-owns '_ = empty.census()' 'const empty = Pool.new(4, 1, 0)'
 
 exit $status
