@@ -2,6 +2,8 @@
 // is paid for by a page fault at its first use, which would be on the audio thread.
 //
 // The system only reports a process's peak, so each run makes the one check that it's asked for.
+import runtime
+import tasks
 import unix { Process }
 import ../stamps { Stamps }
 import ../treadmill { Treadmill }
@@ -14,26 +16,31 @@ fn memory_taken() -> Int {
   bytes
 }
 
-// A copy has to write every byte that a pool owns. So if making the pool took less than copying it
-// does, then some part of it was only reserved, however late that part is first used.
+// This falls by each byte that's asked of the heap, whether or not it's been written.
+fn heap_left() -> Int {
+  runtime.read(:memory_left) else panic("this task has no memory limit")
+}
+
+// If making a pool took less memory from the system than it asked of the heap, then some part of it
+// was only reserved, however late that part is first used.
 fn check_new_pool(has_watches: Bool) {
   // The system may give memory in pages of 2 MB. At this size, the buffer of recent indexes has 8.
   size = 1 << 23
   rounding = 6 * megabyte
 
-  start = memory_taken()
+  (taken_before, left_before) = (memory_taken(), heap_left())
   var pool = Treadmill<Int, 2>.new(size, size, 0, if has_watches { size } else { 0 })
-  made = memory_taken() - start
-  var twin = copy pool
-  copied = memory_taken() - start - made
+  made = memory_taken() - taken_before
+  owned = left_before - heap_left()
 
-  Console.print("a new pool took {made / megabyte} MB, and its copy {copied / megabyte} MB")
-  if (pool.allocate(60), pool.collect(8)) != (twin.allocate(60), twin.collect(8)) {
-    panic("the copy differs")
-  }
+  Console.print("a new pool took {made / megabyte} MB, and owns {owned / megabyte} MB")
 
-  if copied < 16 * size { panic("the copy's values and links weren't measured") }
-  if made < copied - rounding { panic("a new pool left some of its memory for later") }
+  // The pool has to be used after it's measured, or the compiler could drop it early.
+  event = pool.allocate(60)
+  if pool.collect(8).steps != 8 or pool.get(event) != 60 { panic("the new pool doesn't work") }
+
+  if owned < 16 * size { panic("the pool's values and links weren't measured") }
+  if made < owned - rounding { panic("a new pool left some of its memory for later") }
 }
 
 // Reuses objects from all over a large pool until their counts have outgrown their stamps. Through
@@ -53,9 +60,11 @@ fn check_full_stamps() {
 }
 
 fn main() {
+  // The limit is far above what a pool needs. It's there so that the heap's use is counted.
+  limits = tasks.Limits { memory: 4096 * megabyte }
   match Env.args() {
-    ["new-pool"] => check_new_pool(has_watches: false)
-    ["watches"] => check_new_pool(has_watches: true)
+    ["new-pool"] => tasks.isolated(limits, () => check_new_pool(has_watches: false))
+    ["watches"] => tasks.isolated(limits, () => check_new_pool(has_watches: true))
     ["full-stamps"] => check_full_stamps()
     else => panic("name one check: new-pool, watches or full-stamps")
   }
