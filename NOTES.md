@@ -19,6 +19,7 @@ None.
 9. A copy starts with exactly its original's value and links, and making it changes no other value,
    link, root or watch.
 10. A copy that fails changes nothing.
+11. My program can't duplicate a pool, on purpose or by accident, so no notice ever reaches me twice.
 
 ## Other rules
 - A new event, whether allocated or copied, always outlives the cycle in which it was made, and so

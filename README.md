@@ -43,6 +43,7 @@ fn main() {
 - **Only roots and links keep an event.** A handle in a variable, or inside an event's value, doesn't. So link a new event from a root before the next `collect`. The barrier is built into `set_root`, `set_link` and `copy`, and you can call them at any point in a cycle.
 - **A stale handle is harmless.** Once its event is reclaimed, `get` returns none, and the calls on roots and links fail with `Reclaimed`. But nothing ties a handle to its pool, and in another it can find an unrelated event. So if you replace a pool, drop its handles too.
 - **A copy is one new event.** Its links lead to the same events as its original's, so if that links to itself, the copy links to the original. It isn't watched, and nothing refers to it until you store it. Copying counts as storing the events that it links to, even if they were garbage.
+- **A pool can't be duplicated,** since the duplicate would give the same notices and handles again. A program that copies a pool or anything that holds one, or uses a pool's old name after storing it, is refused when it's built. So you can't save a pool for undo. You can move it into or out of a record or a list, return it, lend it, and share it among tasks through a `shared port` or a `locked port`. `shared_state` can't hold one, because it copies its state for each change.
 - You can compare handles with `==`, and use them as a Map's keys.
 - A value can be of any type that owns no memory. A slot that's out of range is a bug in the caller, and panics.
 
@@ -157,6 +158,7 @@ Each call has its own claims too, in treadmill.stet. Those are also proved for t
 - That small doses, edits and copies stay short however large the pool is. test/pauses.sh times every block while a pool of four million fills up, runs dry and is freed, with no watches, with nearly every event watched and with nearly every event a copy.
 - That a pool has all its memory once it's made, even when it has watches or its stamps fill up (test/memory.sh).
 - What a program that imports the package can do. test/importer.sh builds, proves and runs the examples above with no warnings. It also checks that such a program can't forge a handle, go round the barrier or store a value that owns memory. test/shapes.sh proves and runs programs with 0, 1 and 9 links.
+- That a program can't duplicate a pool, and can still move and share one (test/duplicates.sh). The pool is a `unique` type, so the compiler enforces that. It makes an exception for your tests, where `copy pool` is allowed.
 
 The proved rules are tested as well, in case a claim says the wrong thing. The tests compare the pool with a plain graph and a plain collector after generated actions, try every state of two tiny pools, and pin the benchmarks' answers at full size.
 

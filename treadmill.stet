@@ -36,7 +36,8 @@ Handle is Equal
 const no_event = no_object
 
 // A pool of events, each of which holds a T and has link_count links to other events.
-pub type Treadmill<T: Plain, link_count> {
+// It's unique because a duplicate would give the same notices and handles again.
+pub unique type Treadmill<T: Plain, link_count> {
   ring: Ring,
   values: List<T>,
   // These are kept apart from the values, which the collector then never brings into the cache.

@@ -2,7 +2,8 @@ import ./queue { are_same_queues }
 import ./ring { are_same_rings, checked_stretches, nearly_fill_stamps }
 import ./stamps { has_object }
 
-// This leaves out only the scratch space, and what's there for proofs.
+// Only test code may copy a pool, which these tests do to compare its states. This leaves out only
+// the scratch space, and what's there for proofs.
 fn are_same_pools<n>(a: Treadmill<Int, n>, b: Treadmill<Int, n>) -> Bool {
   are_same_rings(a.ring, b.ring)
     and a.watches == b.watches
@@ -47,7 +48,7 @@ test "a pool holds exactly its capacity, and then says that it's dry and changes
   capacity = each(0, 1, 5)
   var pool = Pool.new(capacity, 1, 0)
   for pitch in 0..capacity { _ = pool.allocate(pitch) }
-  before = pool
+  before = copy pool
   expect pool.allocate(99) fails PoolDry {}
   expect are_same_pools(pool, before)
 }
@@ -160,7 +161,7 @@ test "a reclaimed event's handle finds nothing, even once its memory is reused" 
     expect not pool.has(gone)
     _ = pool.allocate(pitch)
 
-    before = pool
+    before = copy pool
     expect not pool.has(gone) and pool.get(gone) is none
     expect pool.link(gone, 0) fails Reclaimed { handle: gone }
     expect pool.set_link(gone, 0, keeper) fails Reclaimed { handle: gone }
@@ -212,7 +213,7 @@ test "a call on a watch changes nothing if it fails, or has nothing to do" {
 
   // The notice is due after two cycles, and ready after three.
   for _ in 0..each(2, 3) { _ = finish_cycle(edit pool) }
-  before = pool
+  before = copy pool
   expect pool.watch(gone) fails Reclaimed { handle: gone }
   expect pool.cancel_watch(gone) fails Reclaimed { handle: gone }
   expect pool.watch(unwatched) fails NoRoom {}
@@ -245,12 +246,12 @@ test "a copy that fails changes nothing, at any point in a cycle" {
   for _ in 0..2 { _ = finish_cycle(edit pool) }
   _ = pool.collect(each(0..6))
 
-  before = pool
+  before = copy pool
   expect pool.copy(gone) fails Reclaimed { handle: gone }
   expect are_same_pools(pool, before)
 
   _ = pool.allocate(10)
-  dry = pool
+  dry = copy pool
   expect pool.copy(gone) fails Reclaimed { handle: gone }
   expect pool.copy(original) fails PoolDry {}
   expect are_same_pools(pool, dry)
@@ -269,11 +270,11 @@ test "every state of a pool of two events with two links keeps the rules" {
 }
 
 // Tries every action in every state that a host can bring about, and returns the number of states.
-fn explore<n>(start: Treadmill<Int, n>) -> Size {
+fn explore<n>(take start: Treadmill<Int, n>) -> Size {
   var seen = Set.of([shape(start)]), pending: List<Treadmill<Int, n>> = [start]
   while pending.pop() is some(pool) {
     expect_only_garbage_is_collected(pool)
-    for next in successors(pool) {
+    for next in take successors(pool) {
       key = shape(next)
       if not seen.has(key) {
         seen.add(key)
@@ -328,7 +329,10 @@ fn successors<n>(pool: Treadmill<Int, n>) -> List<Treadmill<Int, n>> {
   found
 }
 
-fn changed<P: Copy, E>(pool: P, change: fn(edit P) fails E) -> P fails E {
+fn changed<n, E>(
+  pool: Treadmill<Int, n>,
+  change: fn(edit Treadmill<Int, n>) fails E,
+) -> Treadmill<Int, n> fails E {
   var next = copy pool
   change(edit next)
   next
