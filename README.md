@@ -68,9 +68,11 @@ fn main() {
   note = pool.allocate(Note { pitch: 60, sample: 7 })
   pool.set_root(0, note)
   pool.watch(note)
+  pool.set_root(1, pool.copy(note))
 
   for block in 0..100 {
     if block == 50 { pool.set_root(0, none) }
+    if block == 70 { pool.set_root(1, none) }
     _ = pool.collect(8)
 
     // This takes every ready notice, since there can't be more than there's room for.
