@@ -53,33 +53,43 @@ demo/main.stet is a short live-coding session that draws the ring after each blo
 If a note holds something that you have to release, such as a sample's number, make the pool with room for watches, and watch the note. Once it's reclaimed you get one notice, with its handle, now stale, and the value that it last held.
 
 ```stet
-import synth/treadmill { Treadmill }
+import synth/treadmill { Handle, Treadmill }
 
-const watch_room = 100
+const sample_count = 128
 
-data Note { pitch: u8, sample: Int }
+type Sample = Int where 0 <= it < sample_count
 
-fn release_sample(sample: Int) { Console.print("released sample {sample}") }
+data Note { pitch: u8, sample: Sample }
+
+type Sampler { pool: Treadmill<Note, 2> }
+
+fn Sampler.add_note(edit self, note: Note) -> Handle {
+  event = @pool.allocate(note)
+  @pool.watch(event)
+  event
+}
+
+fn Sampler.copy_note(edit self, original: Handle) -> Handle { @pool.copy(original) }
+
+fn Sampler.next_unused_sample(edit self) -> Sample? { @pool.take_notice()?.value.sample }
+
+fn release_sample(sample: Sample) { Console.print("released sample {sample}") }
 
 fn main() {
   blank = Note { pitch: 0, sample: 0 }
-  var pool = Treadmill<Note, 2>.new(capacity: 1000, root_count: 16, blank, watch_room)
+  pool = Treadmill<Note, 2>.new(capacity: 1000, root_count: 16, blank, watch_room: 1000)
+  var sampler = Sampler { pool }
 
-  note = pool.allocate(Note { pitch: 60, sample: 7 })
-  pool.set_root(0, note)
-  pool.watch(note)
-  pool.set_root(1, pool.copy(note))
+  note = sampler.add_note(Note { pitch: 60, sample: 7 })
+  echo = sampler.copy_note(note)
+  sampler.pool.set_root(0, note)
+  sampler.pool.set_root(1, echo)
 
   for block in 0..100 {
-    if block == 50 { pool.set_root(0, none) }
-    if block == 70 { pool.set_root(1, none) }
-    _ = pool.collect(8)
-
-    // This takes every ready notice, since there can't be more than there's room for.
-    for _ in 0..watch_room {
-      notice = pool.take_notice() else break
-      release_sample(notice.value.sample)
-    }
+    if block == 50 { sampler.pool.set_root(0, none) }
+    if block == 70 { sampler.pool.set_root(1, none) }
+    _ = sampler.pool.collect(8)
+    while sampler.next_unused_sample() is some(sample) { release_sample(sample) }
   }
 }
 ```
