@@ -20,6 +20,8 @@ None.
    link, root or watch.
 10. A copy that fails changes nothing.
 11. My program can't duplicate a pool, on purpose or by accident, so no notice ever reaches me twice.
+12. If I follow README.md's example, each sample is released exactly once, and never while a note in
+    the pool holds it. Its counting takes no memory from the heap once its blocks begin.
 
 ## Other rules
 - A new event, whether allocated or copied, always outlives the cycle in which it was made, and so

@@ -52,32 +52,69 @@ demo/main.stet is a short live-coding session that draws the ring after each blo
 ## Releasing samples
 If a note holds something that you have to release, such as a sample's number, make the pool with room for watches, and watch the note. Once it's reclaimed you get one notice, with its handle, now stale, and the value that it last held.
 
+A notice is about a note, and several notes may hold one sample, as a note and its copy do. So watch every note, count each sample's users, and release a sample after the last of their notices. This example releases sample 7 once, after both its notes have gone. Its counts are in an array, since a Map could take memory from the heap in the middle of a block.
+
 ```stet
-import synth/treadmill { Handle, Treadmill }
+import synth/treadmill { Handle, NoRoom, Treadmill }
 
 const sample_count = 128
+const watch_room = 1000
 
 type Sample = Int where 0 <= it < sample_count
 
 data Note { pitch: u8, sample: Sample }
 
-type Sampler { pool: Treadmill<Note, 2> }
+// Make every note with `add_note` or `copy_note`, so that it's counted.
+type Sampler {
+  pool: Treadmill<Note, 2>,
+  // How many notes use each sample. A note counts until its notice is taken.
+  users: [Int; sample_count] = [0; sample_count],
+}
 
 fn Sampler.add_note(edit self, note: Note) -> Handle {
-  event = @pool.allocate(note)
+  claim never allocates
+
+  // This comes first, or a note that can't be watched would be left in the pool uncounted.
+  if @pool.room_left() == 0 { fail NoRoom {} }
+
+  @count_user(@pool.allocate(note))
+}
+
+fn Sampler.copy_note(edit self, original: Handle) -> Handle {
+  claim never allocates
+
+  if @pool.room_left() == 0 { fail NoRoom {} }
+
+  @count_user(@pool.copy(original))
+}
+
+fn Sampler.count_user(edit self, event: Handle) -> Handle {
   @pool.watch(event)
+  note = @pool.get(event) else panic("a watched note is in the pool")
+  @users[note.sample] += 1
   event
 }
 
-fn Sampler.copy_note(edit self, original: Handle) -> Handle { @pool.copy(original) }
+// Takes notices until one leaves its sample with no users, and returns that sample.
+fn Sampler.next_unused_sample(edit self) -> Sample? {
+  claim never allocates
 
-fn Sampler.next_unused_sample(edit self) -> Sample? { @pool.take_notice()?.value.sample }
+  // There can't be more ready notices than there's room for.
+  for _ in 0..watch_room {
+    notice = @pool.take_notice() else break
+    sample = notice.value.sample
+    @users[sample] -= 1
+    if @users[sample] == 0 { return sample }
+  }
+
+  none
+}
 
 fn release_sample(sample: Sample) { Console.print("released sample {sample}") }
 
 fn main() {
   blank = Note { pitch: 0, sample: 0 }
-  pool = Treadmill<Note, 2>.new(capacity: 1000, root_count: 16, blank, watch_room: 1000)
+  pool = Treadmill<Note, 2>.new(capacity: 1000, root_count: 16, blank, watch_room)
   var sampler = Sampler { pool }
 
   note = sampler.add_note(Note { pitch: 60, sample: 7 })
@@ -89,7 +126,10 @@ fn main() {
     if block == 50 { sampler.pool.set_root(0, none) }
     if block == 70 { sampler.pool.set_root(1, none) }
     _ = sampler.pool.collect(8)
-    while sampler.next_unused_sample() is some(sample) { release_sample(sample) }
+    for _ in 0..sample_count {
+      sample = sampler.next_unused_sample() else break
+      release_sample(sample)
+    }
   }
 }
 ```
@@ -101,10 +141,11 @@ fn main() {
 | `take_notice()` | Returns the next `Notice { handle, value }`, or none if none is ready. |
 | `room_left()` | Returns how many more events you can watch. |
 
+- **Keep the counts true.** Don't change a note's sample through `get`, since its notice would then name the wrong one. Make a new note instead. Don't cancel a counted note's watch, or take a notice anywhere else. Once a sample is released, load it again before you give it to another note. If its first note is refused, no notice will come, so it's still yours to release.
 - **A watch takes up room until it's cancelled or its notice is taken.** `watch_room` may exceed the capacity, and is 0 if you leave it out.
 - **A watch doesn't keep its event.** Once that's reclaimed, `watch` and `cancel_watch` fail with `Reclaimed`, and its notice stays due.
 - **A notice can be a cycle late.** It's ready by the end of the cycle after the one that reclaimed its event, and those from earlier cycles come first. So to get every sample back, clear the roots and complete three more cycles.
-- **A copy isn't watched,** though it holds the same sample as its original. If it may outlive that, watch it too, and release the sample after the last of their notices.
+- **A copy isn't watched,** though it holds the same sample as its original. That's why `copy_note` watches and counts it.
 - A notice waits for as long as you leave it, even if its event's memory is reused.
 
 ## Choosing a size and a dose
@@ -170,6 +211,7 @@ Each call has its own claims too, in treadmill.stet. Those are also proved for t
 - That small doses, edits and copies stay short however large the pool is. test/pauses.sh times every block while a pool of four million fills up, runs dry and is freed, with no watches, with nearly every event watched and with nearly every event a copy.
 - That a pool has all its memory once it's made, even when it has watches or its stamps fill up (test/memory.sh).
 - What a program that imports the package can do. test/importer.sh builds, proves and runs the examples above with no warnings. It also checks that such a program can't forge a handle, go round the barrier or store a value that owns memory. test/shapes.sh proves and runs programs with 0, 1 and 9 links.
+- That the example releases each sample exactly once, and never while a note in the pool holds it. test/samples.sh runs its functions in random sessions, with dry pools and full room among them. That its counting never uses the heap is proved, by the claims that it shows.
 - That a program can't duplicate a pool, and can still move and share one (test/duplicates.sh). The pool is a `unique` type, so the compiler enforces that. It makes an exception for your tests, where `copy pool` is allowed.
 
 The proved rules are tested as well, in case a claim says the wrong thing. The tests compare the pool with a plain graph and a plain collector after generated actions, try every state of two tiny pools, and pin the benchmarks' answers at full size.
