@@ -41,6 +41,7 @@ fn main() {
 | `census()`, `completed_cycles()`, `root_count()` | Return each stretch's length, the number of cycles so far, and the number of roots. |
 
 - **Only roots and links keep an event.** A handle in a variable, or inside an event's value, doesn't. So link a new event from a root before the next `collect`. The barrier is built into `set_root`, `set_link` and `copy`, and you can call them at any point in a cycle.
+- **Garbage is free within two completed cycles, unless you store it again.** Storing an event, even in garbage, starts the two cycles again for it and all that it leads to. So a phrase with no root is never freed while you link a new note to it in each cycle, and it runs the pool dry, though none of it is reachable. When you clear a voice's root, stop that voice's recording too.
 - **A stale handle is harmless.** Once its event is reclaimed, `get` returns none, and the calls on roots and links fail with `Reclaimed`. But nothing ties a handle to its pool, and in another it can find an unrelated event. So if you replace a pool, drop its handles too.
 - **A copy is one new event.** Its links lead to the same events as its original's, so if that links to itself, the copy links to the original. It isn't watched, and nothing refers to it until you store it. Copying counts as storing the events that it links to, even if they were garbage.
 - **A pool can't be duplicated,** since the duplicate would give the same notices and handles again. A program that copies a pool or anything that holds one, or uses a pool's old name after storing it, is refused when it's built. So you can't save a pool for undo. You can move it into or out of a record or a list, return it, lend it, and share it among tasks through a `shared port` or a `locked port`. `shared_state` can't hold one, because it copies its state for each change.

@@ -152,6 +152,20 @@ test "garbage that's stored again before it's collected comes back whole" {
   expect phrase.all(event => pool.has(event))
 }
 
+test "a phrase with no root runs the pool dry if it gains a note in each cycle" {
+  capacity = each(4, 1000)
+  var pool = Pool.new(capacity, 1, 0, watch_room: 2), last = pool.allocate(0)
+  for pitch in 1..capacity {
+    note = pool.allocate(pitch)
+    pool.set_link(note, 0, last)
+    last = note
+    expect finish_cycle(edit pool) == 0
+  }
+
+  expect pool.census().free == 0
+  expect finish_cycle(edit pool) == capacity
+}
+
 test "a reclaimed event's handle finds nothing, even once its memory is reused" {
   var pool = Pool.new(2, 1, 0)
   keeper = add_phrase(edit pool, 1)[0]
