@@ -42,7 +42,8 @@ fn main() {
 
 - **Only roots and links keep an event.** A handle in a variable, or inside an event's value, doesn't. So link a new event from a root before the next `collect`. The barrier is built into `set_root`, `set_link` and `copy`, and you can call them at any point in a cycle.
 - **Garbage is free within two completed cycles, unless you store it again.** Storing an event, even in garbage, starts the two cycles again for it and all that it leads to. So a phrase with no root is never freed while you link a new note to it in each cycle, and it runs the pool dry, though none of it is reachable. When you clear a voice's root, stop that voice's recording too.
-- **A stale handle is harmless.** Once its event is reclaimed, `get` returns none, and the calls on roots and links fail with `Reclaimed`. But nothing ties a handle to its pool, and in another it can find an unrelated event. So if you replace a pool, drop its handles too.
+- **A stale handle is harmless.** Once its event is reclaimed, `get` returns none, and the calls on roots and links fail with `Reclaimed`. But nothing ties a handle to its pool, and in another it can find an unrelated event.
+- **On a reload, start over in the same pool.** If you replace it, its watched notes never give their notices (see below), and an old handle can find a new note. So clear every root, call `collect` until `completed_cycles()` has risen by three, and then take every notice. Don't store or copy an old event meanwhile. Every sample has then come back, and every old handle finds nothing. You can spread those cycles over your usual doses.
 - **A copy is one new event.** Its links lead to the same events as its original's, so if that links to itself, the copy links to the original. It isn't watched, and nothing refers to it until you store it. Copying counts as storing the events that it links to, even if they were garbage.
 - **A pool can't be duplicated,** since the duplicate would give the same notices and handles again. A program that copies a pool or anything that holds one, or uses a pool's old name after storing it, is refused when it's built. So you can't save a pool for undo. You can move it into or out of a record or a list, return it, lend it, and share it among tasks through a `shared port` or a `locked port`. `shared_state` can't hold one, because it copies its state for each change.
 - You can compare handles with `==`, and use them as a Map's keys.
@@ -145,7 +146,7 @@ fn main() {
 - **Keep the counts true.** Don't change a note's sample through `get`, since its notice would then name the wrong one. Make a new note instead. Don't cancel a counted note's watch, or take a notice anywhere else. Once a sample is released, load it again before you give it to another note. If its first note is refused, no notice will come, so it's still yours to release.
 - **A watch takes up room until it's cancelled or its notice is taken.** `watch_room` may exceed the capacity, and is 0 if you leave it out.
 - **A watch doesn't keep its event.** Once that's reclaimed, `watch` and `cancel_watch` fail with `Reclaimed`, and its notice stays due.
-- **A notice can be a cycle late.** It's ready by the end of the cycle after the one that reclaimed its event, and those from earlier cycles come first. So to get every sample back, clear the roots and complete three more cycles.
+- **A notice can be a cycle late.** It's ready by the end of the cycle after the one that reclaimed its event, and those from earlier cycles come first. That's why starting over takes three cycles, and not two.
 - **A copy isn't watched,** though it holds the same sample as its original. That's why `copy_note` watches and counts it.
 - A notice waits for as long as you leave it, even if its event's memory is reused.
 

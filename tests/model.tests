@@ -222,12 +222,12 @@ test "a long session with watches keeps the rules" (seed: u32) {
     })
   }
 
-  // Once the host lets go of everything, every watch ends in a notice.
+  // Once the host lets go of everything, every watch ends in a notice, and no event is left.
   for is_second in [false, true] { trial.act(:set_root(is_second, none)) }
   last_cycle = trial.cycles + 3
   while trial.cycles < last_cycle { trial.act(:collect(6)) }
   for _ in 0..trial.room { trial.act(:take_notice) }
-  expect trial.watched.is_empty() and trial.due.is_empty()
+  expect trial.watched.is_empty() and trial.due.is_empty() and trial.events.is_empty()
 }
 
 fn random_action(edit rng: random.Rng) -> Action {

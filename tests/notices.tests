@@ -109,6 +109,20 @@ test "watched garbage that's stored again mid-cycle gives no notice" {
   expect pool.root(0) == kept and pool.get(kept) == 7
 }
 
+test "starting over in the same pool gives every notice, and old handles find nothing" {
+  var pool = Pool.new(4, 1, 0, watch_room: 2)
+  event = add_watched(edit pool, 60)
+  pool.set_root(0, event)
+  _ = pool.collect(1)
+
+  pool.set_root(0, none)
+  run_cycles(edit pool, 3)
+  expect take_values(edit pool) == [60]
+  expect pool.census().free == 4 and pool.room_left() == 2
+  for _ in 0..4 { _ = pool.allocate(72) }
+  expect pool.get(event) is none
+}
+
 test "a pool that's made without room watches nothing, and takes no more steps" {
   var pool = Pool.new(4, 1, 0)
   event = pool.allocate(9)
