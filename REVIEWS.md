@@ -34,3 +34,11 @@ These follow from the rules, so none counts as a bug, but each could hurt a user
 4. **Undoing by restoring a saved pool repeats notices and handles.** Watch a note, keep `saved = copy pool`, run three cycles and take the notice. Restore `saved` and run three more, and the same notice comes again, so README.md's example would release its sample twice. Likewise, save a pool, allocate 60, restore it and allocate 72: the handle of 60 finds 72. README.md warns about a replaced pool's handles, but not about its notices. Should it, or should a pool be impossible to copy?
 5. **An unrooted phrase that keeps growing is never freed.** In a pool of 1,000 with empty roots, allocate a note in each block, link it to the one before and complete a cycle. After 999 cycles nothing has been freed and the pool is dry, though no note was ever reachable. Two more cycles free all 1,000. This is gap 3 without copying, and a host could meet it by clearing a voice's root while that voice goes on recording. README.md says to root each new event, but should it name this result?
 6. **A handle inside a value doesn't keep its event.** Root a note whose `echo` field holds another's handle, and run two cycles. The echo has gone, and nothing says so until `get` returns none. README.md warns of it, and it needs no change unless you want such values refused.
+
+## 2027-01-07, the owner's answers
+None of those six is still open.
+
+- **1, 3 and 6** stay as they are. A pool needn't refuse another's handles, copying an unreachable loop keeps it, and a handle inside a value doesn't keep its event. README.md now says how to start over without replacing the pool.
+- **2:** README.md's example counts each sample's users.
+- **4:** A pool can't be duplicated.
+- **5:** README.md names this result.
