@@ -26,9 +26,9 @@ check_example() {
 check_example 1 "block 53 freed 2 events"
 check_example 2 "released sample 7"
 
-# The model's tests need nothing that a user lacks. They compare handles, and use them as keys.
+# The graph model needs nothing that a user lacks. It compares handles, and uses them as keys.
 echo 'fn main() {}' > src/main.stet
-sed 's|^import treadmill|import synth/treadmill|' "$package/tests/model.tests" > src/main.tests
+sed 's|^import treadmill|import synth/treadmill|' "$package/test/graph_model.tests" > src/main.tests
 stet test
 rm src/main.tests
 

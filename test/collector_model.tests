@@ -1,5 +1,8 @@
 // Compares every answer with a plain collector's. That one has no ring, never reuses an event's
 // number and scans one event at a time, but takes the same steps in the same order.
+//
+// It shares no code with the collector in plain.stet, which the proofs use, so that one slip can't
+// change both.
 import random
 import treadmill { Census, Handle, PoolDry, Progress, Reclaimed, Treadmill }
 
@@ -183,14 +186,14 @@ test "random graphs with two links get the plain collector's answers" (seed: u32
   random_session(edit pair, seed)
 }
 
-test "so do those with no links, one link or many" (seed: u32) {
+test "random graphs with 0, 1 or 9 links get the plain collector's answers" (seed: u32) {
   var bare = Pair<0>.new(40, 30), chained = Pair<1>.new(60, 40), dense = Pair<9>.new(60, 2)
   random_session(edit bare, seed)
   random_session(edit chained, seed)
   random_session(edit dense, seed)
 }
 
-test "so do those whose events are copied" (seed: u32) {
+test "random graphs whose events are copied get the plain collector's answers" (seed: u32) {
   var bare = Pair<0>.new(7, 1), paired = Pair<2>.new(100, 10), dense = Pair<9>.new(60, 2)
   random_session(edit bare, seed, is_copying: true)
   random_session(edit paired, seed, is_copying: true)
@@ -198,7 +201,7 @@ test "so do those whose events are copied" (seed: u32) {
 }
 
 // With more than 256 links, events aren't scanned in batches. With more than 2,048, nor are roots.
-test "so do those with as many links as a batch can hold, and more" {
+test "graphs with as many links as a batch can hold, and more, get the plain collector's answers" {
   set_time_limit(120s)
   var batched = Pair<256>.new(20, 12), single = Pair<257>.new(20, 12), huge = Pair<2049>.new(10, 12)
   random_session(edit batched, 1)
@@ -206,14 +209,14 @@ test "so do those with as many links as a batch can hold, and more" {
   random_session(edit huge, 3)
 }
 
-test "so does a graph with thousands of events waiting at once" {
+test "a graph with thousands of events waiting at once gets the plain collector's answers" {
   set_time_limit(120s)
   var pair = Pair<2>.new(3000, 1500)
   random_session(edit pair, 1)
 }
 
-// This is the benchmark's load at a tenth of its size, with every voice a loop.
-test "so does a live-coding session" {
+// This is bench/live_coding.stet's load at a tenth of its size, with every voice a loop.
+test "a live-coding session gets the plain collector's answers" {
   set_time_limit(120s)
   var pair = Pair<2>.new(10_000, 200), rng = random.new(1)
   for voice in 0..200 { retype_loop(edit pair, voice, 4 + rng.below(53)) }
