@@ -1,16 +1,6 @@
 // Examples of copying an event, as a host sees them.
 import treadmill { Handle, Notice, PoolDry, Reclaimed, Treadmill }
-
-type Pool = Treadmill<Int, 2>
-
-fn new_pool(capacity: Int = 4) -> Pool { Pool.new(capacity, 1, 0, watch_room: 2) }
-
-// Completes a cycle in one dose, and returns how many events it freed.
-fn cycle(edit pool: Pool) -> Size {
-  progress = pool.collect(1000)
-  expect progress.completed_cycle
-  progress.freed
-}
+import ./helpers { finish_cycle, new_pool, run_cycles }
 
 fn links_of<n>(pool: Treadmill<Int, n>, event: Handle) -> List<Handle?> {
   var links = List<Handle?>()
@@ -53,15 +43,15 @@ test "a copy isn't watched, and doesn't keep its original" {
   echo = pool.copy(original)
   pool.set_root(0, echo)
   expect pool.room_left() == 1
-  for freed in [0, 1] { expect cycle(edit pool) == freed }
+  for freed in [0, 1] { expect finish_cycle(edit pool) == freed }
   expect pool.get(original) is none and pool.root(0) == echo and pool.get(echo) == 5
 
-  _ = cycle(edit pool)
+  run_cycles(edit pool, 1)
   expect pool.take_notice() == Notice { handle: original, value: 5 }
   expect pool.take_notice() is none
 
   pool.set_root(0, none)
-  for freed in [1, 0] { expect cycle(edit pool) == freed }
+  for freed in [1, 0] { expect finish_cycle(edit pool) == freed }
   expect pool.take_notice() is none and pool.room_left() == 2
 }
 
@@ -79,7 +69,7 @@ test "copying fails in a dry pool" {
 test "copying with a stale handle fails as reclaimed, even in a dry pool" {
   var pool = new_pool(capacity: 2)
   gone = pool.allocate(1)
-  for _ in 0..2 { _ = cycle(edit pool) }
+  run_cycles(edit pool, 2)
   expect pool.copy(gone) fails Reclaimed { handle: gone }
   expect pool.census().free == 2
 
@@ -113,13 +103,13 @@ test "a copy that's made mid-cycle keeps what it leads to, once its original no 
   pool.set_link(original, slot, next)
   pool.set_link(next, 0, last)
   pool.set_root(0, original)
-  _ = cycle(edit pool)
+  run_cycles(edit pool, 1)
   _ = pool.collect(each(0..5))
 
   echo = pool.copy(original)
   pool.set_root(0, echo)
   pool.set_link(original, slot, none)
-  for _ in 0..2 { _ = cycle(edit pool) }
+  run_cycles(edit pool, 2)
   expect not pool.has(original)
   expect pool.link(echo, slot) == next and pool.get(next) == 64 and pool.get(last) == 67
 }
@@ -129,13 +119,13 @@ test "copying garbage starts two cycles again for what it links to, but not for 
   original = pool.allocate(60)
   next = pool.allocate(67)
   pool.set_link(original, 0, next)
-  _ = cycle(edit pool)
+  run_cycles(edit pool, 1)
   _ = pool.collect(each(0, 1))
 
   echo = pool.copy(original)
-  expect cycle(edit pool) == 1 and not pool.has(original)
+  expect finish_cycle(edit pool) == 1 and not pool.has(original)
   expect pool.link(echo, 0) == next and pool.get(next) == 67
-  expect cycle(edit pool) == 2
+  expect finish_cycle(edit pool) == 2
 }
 
 test "a copy that reuses a watched event's object leaves its notice whole" {
@@ -145,10 +135,10 @@ test "a copy that reuses a watched event's object leaves its notice whole" {
   var due = List<Notice<Int>>()
   for value in [1, 2] { due.push(Notice { handle: pool.allocate(value), value }) }
   for notice in due { pool.watch(notice.handle) }
-  for freed in [0, 2] { expect cycle(edit pool) == freed }
+  for freed in [0, 2] { expect finish_cycle(edit pool) == freed }
 
   for _ in 0..2 { _ = pool.copy(original) }
-  for _ in 0..3 { _ = cycle(edit pool) }
+  run_cycles(edit pool, 3)
   var taken = List<Notice<Int>>()
   while pool.take_notice() is some(notice) { taken.push(notice) }
   expect taken.sorted_by(notice => notice.value) == due

@@ -1,38 +1,13 @@
 // Examples of watches and their notices, as a host sees them.
-import treadmill { Handle, NoRoom, Notice, Progress, Reclaimed, Treadmill }
-
-type Pool = Treadmill<Int, 2>
-
-// Completes a cycle in one dose, and returns how many events it freed.
-fn cycle(edit pool: Pool) -> Size {
-  progress = pool.collect(1000)
-  expect progress.completed_cycle
-  progress.freed
-}
-
-fn run_cycles(edit pool: Pool, count: Size) {
-  for _ in 0..count { _ = cycle(edit pool) }
-}
-
-fn add_watched(edit pool: Pool, value: Int) -> Handle {
-  event = pool.allocate(value)
-  pool.watch(event)
-  event
-}
-
-// Takes every ready notice, and returns their values.
-fn take_values(edit pool: Pool) -> List<Int> {
-  var values = List<Int>()
-  while pool.take_notice() is some(notice) { values.push(notice.value) }
-  values
-}
+import treadmill { NoRoom, Notice, Progress, Reclaimed }
+import ./helpers { Pool, add_watched, finish_cycle, new_pool, run_cycles, take_values }
 
 test "a watched event gives one notice, which takes up room until it's taken" {
-  var pool = Pool.new(4, 1, 0, watch_room: 2)
+  var pool = new_pool()
   event = add_watched(edit pool, 60)
   _ = pool.allocate(61)
-  expect cycle(edit pool) == 0 and pool.take_notice() is none
-  expect cycle(edit pool) == 2 and pool.census().free == 4
+  expect finish_cycle(edit pool) == 0 and pool.take_notice() is none
+  expect finish_cycle(edit pool) == 2 and pool.census().free == 4
 
   run_cycles(edit pool, 1)
   expect pool.room_left() == 1
@@ -70,39 +45,41 @@ test "with no room a new watch fails, and a stale handle fails as reclaimed" {
 }
 
 test "a cancelled watch gives its room back, and no notice" {
-  var pool = Pool.new(4, 1, 0, watch_room: 2)
+  var pool = new_pool()
   event = add_watched(edit pool, 5)
   for _ in 0..2 { pool.cancel_watch(event) }
   expect pool.room_left() == 2
-  for freed in [0, 1, 0] { expect cycle(edit pool) == freed }
+  for freed in [0, 1, 0] { expect finish_cycle(edit pool) == freed }
   expect pool.take_notice() is none
 }
 
 test "a watched loop gives no notice until it's dropped" {
-  var pool = Pool.new(4, 1, 0, watch_room: 2)
+  var pool = new_pool()
   low = pool.allocate(60)
   high = pool.allocate(67)
   pool.set_link(low, 0, high)
   pool.set_link(high, 0, low)
   pool.set_root(0, low)
   for event in [low, high] { pool.watch(event) }
-  for _ in 0..300 { expect cycle(edit pool) == 0 and pool.take_notice() is none }
+  for _ in 0..300 {
+    expect finish_cycle(edit pool) == 0 and pool.take_notice() is none
+  }
 
   pool.set_root(0, none)
-  expect cycle(edit pool) == 2
+  expect finish_cycle(edit pool) == 2
   run_cycles(edit pool, 1)
   expect take_values(edit pool).sorted() == [60, 67]
 }
 
 test "watched garbage that's stored again mid-cycle gives no notice" {
-  var pool = Pool.new(4, 1, 0, watch_room: 2)
+  var pool = new_pool()
   kept = pool.allocate(7)
   dropped = pool.allocate(8)
   run_cycles(edit pool, 1)
   for event in [kept, dropped] { pool.watch(event) }
   _ = pool.collect(1)
   pool.set_root(0, kept)
-  expect cycle(edit pool) == 1
+  expect finish_cycle(edit pool) == 1
 
   run_cycles(edit pool, 2)
   expect take_values(edit pool) == [8] and pool.room_left() == 1
@@ -110,7 +87,7 @@ test "watched garbage that's stored again mid-cycle gives no notice" {
 }
 
 test "starting over in the same pool gives every notice, and old handles find nothing" {
-  var pool = Pool.new(4, 1, 0, watch_room: 2)
+  var pool = new_pool()
   event = add_watched(edit pool, 60)
   pool.set_root(0, event)
   _ = pool.collect(1)
