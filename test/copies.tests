@@ -1,6 +1,6 @@
-// Examples of copying an event, as a host sees them.
-import treadmill { Handle, Notice, PoolDry, Reclaimed, Treadmill }
-import ./helpers { finish_cycle, new_pool, run_cycles }
+// Examples of copying an event.
+import treadmill { Handle, Notice, PoolDry, Reclaimed, Treadmill, are_same_pools }
+import ./helpers { add_phrase, finish_cycle, new_pool, run_cycles }
 
 fn links_of<n>(pool: Treadmill<Int, n>, event: Handle) -> List<Handle?> {
   var links = List<Handle?>()
@@ -142,4 +142,23 @@ test "a copy that reuses a watched event's object leaves its notice whole" {
   var taken = List<Notice<Int>>()
   while pool.take_notice() is some(notice) { taken.push(notice) }
   expect taken.sorted_by(notice => notice.value) == due
+}
+
+test "a copy that fails changes nothing, at any point in a cycle" {
+  var pool = new_pool(capacity: 3)
+  original = add_phrase(edit pool, 2)[0]
+  gone = pool.allocate(9)
+  for event in [original, gone] { pool.watch(event) }
+  run_cycles(edit pool, 2)
+  _ = pool.collect(each(0..6))
+
+  before = copy pool
+  expect pool.copy(gone) fails Reclaimed { handle: gone }
+  expect are_same_pools(pool, before)
+
+  _ = pool.allocate(10)
+  dry = copy pool
+  expect pool.copy(gone) fails Reclaimed { handle: gone }
+  expect pool.copy(original) fails PoolDry {}
+  expect are_same_pools(pool, dry)
 }

@@ -17,6 +17,23 @@ pub fn run_cycles<T: Plain, n>(edit pool: Treadmill<T, n>, count: Size) {
   for _ in 0..count { _ = finish_cycle(edit pool) }
 }
 
+// Adds events that each lead to the next by link 0, and puts the first in root 0.
+pub fn add_phrase(edit pool: Pool, length: Size) -> List<Handle> {
+  var phrase = List<Handle>()
+  for pitch in 0..length {
+    event = pool.allocate(pitch)
+    if phrase.last() is some(last) {
+      pool.set_link(last, 0, event)
+    } else {
+      pool.set_root(0, event)
+    }
+
+    phrase.push(event)
+  }
+
+  phrase
+}
+
 pub fn add_watched(edit pool: Pool, value: Int) -> Handle {
   event = pool.allocate(value)
   pool.watch(event)

@@ -1,6 +1,8 @@
-// Examples of watches and their notices, as a host sees them.
-import treadmill { NoRoom, Notice, Progress, Reclaimed }
-import ./helpers { Pool, add_watched, finish_cycle, new_pool, run_cycles, take_values }
+// Examples of watches and their notices.
+import treadmill {
+  NoRoom, Notice, Progress, Reclaimed, are_same_pools, generation_of, nearly_fill_stamps,
+}
+import ./helpers { Pool, add_phrase, add_watched, finish_cycle, new_pool, run_cycles, take_values }
 
 test "a watched event gives one notice, which takes up room until it's taken" {
   var pool = new_pool()
@@ -123,4 +125,37 @@ test "each watch takes one step of a dose, and room that isn't used takes none" 
   }
 
   expect pool.collect(1000) == Progress { steps: 2, completed_cycle: true, freed: 0 }
+}
+
+test "a call on a watch changes nothing if it fails, or has nothing to do" {
+  var pool = Pool.new(3, 1, 0, watch_room: 2)
+  [watched, unwatched] = add_phrase(edit pool, 2) else panic("the phrase has two events")
+  gone = pool.allocate(9)
+  for event in [watched, gone] { pool.watch(event) }
+
+  // The notice is due after two cycles, and ready after three.
+  run_cycles(edit pool, each(2, 3))
+  before = copy pool
+  expect pool.watch(gone) fails Reclaimed { handle: gone }
+  expect pool.cancel_watch(gone) fails Reclaimed { handle: gone }
+  expect pool.watch(unwatched) fails NoRoom {}
+  pool.watch(watched)
+  pool.cancel_watch(unwatched)
+  _ = pool.collect(0)
+  expect are_same_pools(pool, before)
+}
+
+test "a notice has its own handle once its object has been reused millions of times" {
+  var pool = Pool.new(1, 0, 0, watch_room: 8), due = List<Notice<Int>>()
+  nearly_fill_stamps(edit pool)
+  for value in 0..8 {
+    handle = pool.allocate(value)
+    pool.watch(handle)
+    due.push(Notice { handle, value })
+    run_cycles(edit pool, 2)
+  }
+
+  run_cycles(edit pool, 1)
+  for notice in due { expect pool.take_notice() == notice }
+  expect generation_of(due[0].handle) < 0 and generation_of(due[7].handle) > 0
 }
