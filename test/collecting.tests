@@ -82,3 +82,35 @@ test "a phrase with no root runs the pool dry if it gains a note in each cycle" 
   expect pool.census().free == 0
   expect finish_cycle(edit pool) == capacity
 }
+
+test "an event with several references is scanned once, and kept until the last has gone" {
+  var pool = Pool.new(4, 2, 0, watch_room: 2)
+  low = pool.allocate(60)
+  high = pool.allocate(67)
+  for slot in 0..2 {
+    pool.set_root(slot, low)
+    pool.set_link(low, slot, high)
+  }
+
+  expect pool.collect(1000) == Progress { steps: 3, completed_cycle: true, freed: 0 }
+  expect pool.collect(1000) == Progress { steps: 5, completed_cycle: true, freed: 0 }
+
+  pool.set_root(0, none)
+  pool.set_link(low, 0, none)
+  expect pool.collect(1000) == Progress { steps: 5, completed_cycle: true, freed: 0 }
+
+  pool.set_root(1, none)
+  expect pool.collect(1000) == Progress { steps: 3, completed_cycle: true, freed: 2 }
+}
+
+test "with no events and no roots, a cycle takes one step of any dose but 0" {
+  var pool = Pool.new(0, 0, 0, watch_room: 2)
+  expect pool.collect(0) == Progress { steps: 0, completed_cycle: false, freed: 0 }
+  for dose in [1, 1 << 40] {
+    expect pool.collect(dose) == Progress { steps: 1, completed_cycle: true, freed: 0 }
+  }
+
+  expect pool.completed_cycles() == 2
+  expect pool.census() == Census { free: 0, unvisited: 0, waiting: 0, scanned: 0 }
+  expect pool.room_left() == 2 and pool.take_notice() is none
+}

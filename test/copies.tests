@@ -1,6 +1,6 @@
 // Examples of copying an event.
 import treadmill { Handle, Notice, PoolDry, Reclaimed, Treadmill, are_same_pools }
-import ./helpers { add_phrase, finish_cycle, new_pool, run_cycles }
+import ./helpers { add_phrase, add_watched, finish_cycle, new_pool, run_cycles, take_values }
 
 fn links_of<n>(pool: Treadmill<Int, n>, event: Handle) -> List<Handle?> {
   var links = List<Handle?>()
@@ -161,4 +161,18 @@ test "a copy that fails changes nothing, at any point in a cycle" {
   expect pool.copy(gone) fails Reclaimed { handle: gone }
   expect pool.copy(original) fails PoolDry {}
   expect are_same_pools(pool, dry)
+}
+
+test "an unreachable event that links to itself is kept for as long as it's copied" {
+  var pool = new_pool()
+  original = add_watched(edit pool, 7)
+  pool.set_link(original, 0, original)
+  for freed in [0, 1, 1, 1, 1] {
+    _ = pool.copy(original)
+    expect finish_cycle(edit pool) == freed
+  }
+
+  expect pool.get(original) == 7 and pool.take_notice() is none
+  for freed in [2, 0] { expect finish_cycle(edit pool) == freed }
+  expect take_values(edit pool) == [7]
 }

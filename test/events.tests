@@ -2,7 +2,7 @@
 import treadmill {
   Handle, PoolDry, Reclaimed, Treadmill, are_same_pools, generation_of, nearly_fill_stamps,
 }
-import ./helpers { Pool, add_phrase, finish_cycle, run_cycles }
+import ./helpers { Pool, add_phrase, finish_cycle, new_pool, run_cycles }
 
 test "an event holds its value, which can be changed in place" {
   var pool = Pool.new(2, 0, 0)
@@ -104,4 +104,36 @@ test "handles work as before once their objects have been reused millions of tim
   }
 
   expect generation_of(gone[0]) < 0 and generation_of(gone[gone.size - 1]) > 0
+}
+
+test "each failure says in words what went wrong" {
+  var pool = Pool.new(1, 1, 0), texts = List<Text>()
+  event = pool.allocate(60)
+  pool.watch(event) catch failure { texts.push("{failure}") }
+  _ = pool.allocate(61) catch failure { texts.push("{failure}") }
+  run_cycles(edit pool, 2)
+  pool.set_root(0, event) catch failure { texts.push("{failure}") }
+  expect texts == [
+    "the pool has no room for another watch",
+    "the pool has no free events",
+    "the event has been reclaimed",
+  ]
+}
+
+test "a stale handle can't change the value of the event that took its place" {
+  var pool = new_pool()
+  stale = [1, 2, 3, 4].map(value => pool.allocate(value))
+  run_cycles(edit pool, 2)
+  events = [5, 6, 7, 8].map(value => pool.allocate(value))
+
+  var found = 0
+  for handle in stale {
+    if edit pool.get(handle) is some(value) {
+      value = 99
+      found += 1
+    }
+  }
+
+  expect found == 0
+  for at, event in events { expect pool.get(event) == 5 + at }
 }

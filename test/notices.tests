@@ -1,6 +1,6 @@
 // Examples of watches and their notices.
 import treadmill {
-  NoRoom, Notice, Progress, Reclaimed, are_same_pools, generation_of, nearly_fill_stamps,
+  Handle, NoRoom, Notice, Progress, Reclaimed, are_same_pools, generation_of, nearly_fill_stamps,
 }
 import ./helpers { Pool, add_phrase, add_watched, finish_cycle, new_pool, run_cycles, take_values }
 
@@ -158,4 +158,28 @@ test "a notice has its own handle once its object has been reused millions of ti
   run_cycles(edit pool, 1)
   for notice in due { expect pool.take_notice() == notice }
   expect generation_of(due[0].handle) < 0 and generation_of(due[7].handle) > 0
+}
+
+test "an event that's watched again after a cancel gives one notice, with its last value" {
+  var pool = new_pool()
+  event = add_watched(edit pool, 60)
+  run_cycles(edit pool, 1)
+  pool.cancel_watch(event)
+  if edit pool.get(event) is some(pitch) { pitch = 72 }
+  pool.watch(event)
+  expect pool.room_left() == 1
+
+  for freed in [1, 0] { expect finish_cycle(edit pool) == freed }
+  expect take_values(edit pool) == [72] and pool.room_left() == 2
+}
+
+test "a notice's handle finds its own entry in a map, after its object has been reused" {
+  var pool = new_pool(), serials = Map<Handle, Int>()
+  serials[add_watched(edit pool, 60)] = 1
+  run_cycles(edit pool, 2)
+  for serial in 2..=5 { serials[pool.allocate(60)] = serial }
+  expect serials.size == 5
+
+  run_cycles(edit pool, 1)
+  expect pool.take_notice() is some(notice) and serials.get(notice.handle) == 1
 }
