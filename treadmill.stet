@@ -5,13 +5,12 @@
 // one rule true: nothing that the collector has already scanned refers to an unvisited event. So
 // when no root is left to scan and no event is waiting, all that's still unvisited is garbage.
 //
-// A cycle's end frees watched events like any others, without looking at them. The next cycle
-// begins by checking each watch, and posts a notice if its event has gone. Until then the value is
-// still in the free object, so `allocate` posts the notice itself if it gets there first.
+// This file has the types and the public calls. The steps that `collect` takes are in
+// pool/scanning.stet and pool/watch_checks.stet, and the claims' terms are in pool/terms.stet.
 
 pub module
 
-part proofs/garbage
+part pool/scanning, pool/watch_checks, pool/terms, proofs/garbage
 
 import ./plain {
   Collector, Marks, are_in_use, is_in_use, shade_all_visits, shading_frees_nothing, targets_of,
@@ -87,12 +86,6 @@ pub unique type Treadmill<T: Plain, link_count> {
       and @watches_to_check() <= (old self).watches_to_check()
       and @completed_cycles() == (old self).completed_cycles()
   }
-
-// Fewer roots or events than this are scanned one at a time.
-const min_batch = 8
-
-// A batch's scratch space should stay in the processor's nearest cache.
-const max_targets = 2048
 
 // What one call of `collect` did. Events are only freed by the call that completes a cycle.
 pub data Progress { steps: Size, completed_cycle: Bool, freed: Size }
@@ -286,6 +279,8 @@ pub inline fn Treadmill.has(self, handle: Handle) -> Bool {
 pub inline fn Treadmill.get(self, handle: Handle) -> edit T? {
   if @has(handle) { @values[handle.index] } else { none }
 }
+
+pub fn Treadmill.root_count(self) -> Size { @roots.size }
 
 // Returns the event that a root holds.
 pub inline fn Treadmill.root(self, slot: Size) -> Handle? {
@@ -496,302 +491,12 @@ pub fn Treadmill.collect(edit self, dose: Size) -> Progress {
   Progress { steps: dose, completed_cycle: false, freed: 0 }
 }
 
-// Checks as many watches as a dose allows, and returns how many.
-fn Treadmill.check_watches(edit self, dose: Size) -> Size {
-  claim result == min(dose, old @watches.unchecked), result > 0 or identical(self, old self)
-  claim @watches.unchecked == old @watches.unchecked - result, @has_same_watches(old self)
-
-  count = min(dose, @watches.unchecked)
-  for _ in 0..count { @check_watch(@watches.next_unchecked()) }
-
-  count
-}
-
-// Checks any watch on the object that `allocate` is about to reuse. Like `barrier`, it's `simd` so
-// that it stays out of the host's loops.
-simd fn Treadmill.check_next_free(edit self) {
-  claim @has_same_watches(old self)
-  claim if @ring.next_free() is some(index) {
-    not @watches.has(index)
-  } else {
-    identical(self, old self)
-  }
-
-  if @ring.next_free() is some(index) and @watches.is_unchecked(index) { @check_watch(index) }
-}
-
-// Turns a watch into a notice if its event has been reclaimed.
-fn Treadmill.check_watch(edit self, index: u32) {
-  proved require @watches.is_unchecked(index)
-  claim @watches.unchecked == old @watches.unchecked - 1, @has_same_watches(old self)
-
-  handle = Handle { index, generation: @ring.stamps.last_generation(index) }
-  if @has(handle) {
-    @watches.mark_checked(index)
-  } else {
-    @watches.remove(index)
-    @notices.push(Notice { handle, value: @values[index] })
-  }
-}
-
-// Scans from one to `most` roots, and returns how many.
-inline fn Treadmill.scan_roots(edit self, most: Size) -> Size {
-  proved require 1 <= most <= @roots.size - @roots_scanned
-  claim 1 <= result <= most, @as_plain() == (old self).as_plain().after(result)
-  claim @scanned_so_far() == (old self).scanned_so_far() + result
-
-  if most < min_batch or @targets.size < min_batch {
-    proof @as_plain().stays_sound(1)
-    @ring.shade(@roots[@roots_scanned])
-    @roots_scanned += 1
-    return 1
-  }
-
-  count = min(most, @targets.size)
-  @scan_root_batch(count)
-  count
-}
-
-fn Treadmill.scan_root_batch(edit self, count: Size) {
-  proved require count <= @targets.size, count <= @roots.size - @roots_scanned
-  claim @as_plain() == (old self).as_plain().after(count)
-  claim @scanned_so_far() == (old self).scanned_so_far() + count
-
-  proof {
-    @as_plain().root_batch(count)
-    @as_plain().stays_sound(count)
-  }
-
-  @targets[..count].copy_from(@roots[@roots_scanned..@roots_scanned + count])
-  @ring.shade_all(edit @targets[..count])
-  @roots_scanned += count
-}
-
-// Scans from one to `most` waiting events, and returns how many.
-inline fn Treadmill.scan_events(edit self, most: Size) -> Size {
-  proved require 1 <= most <= @ring.waiting, @roots_scanned == @roots.size
-  claim 1 <= result <= most, @as_plain() == (old self).as_plain().after(result)
-  claim @scanned_so_far() == (old self).scanned_so_far() + result
-
-  if most < min_batch or @batch.size < min_batch {
-    proof @as_plain().stays_sound(1)
-    index = @ring.next_to_scan() else panic("no event is waiting")
-    spec (marks, census) = (@ring.marks(), @ring.census())
-    for slot in 0..link_count {
-      invariant @ring.marks() == marks.shade_all(@link_lists[index][..slot])
-      invariant @ring.census().scanned == census.scanned
-
-      proof shading_frees_nothing(marks, @link_lists[index][..slot])
-      @ring.shade(@links[place_of<link_count>(index, slot)])
-    }
-
-    return 1
-  }
-
-  count = min(most, @batch.size)
-  @scan_event_batch(count)
-  count
-}
-
-// Does the same as scanning that many events one at a time. But nothing here branches on a color or
-// waits for the read before it, so many cache misses overlap.
-fn Treadmill.scan_event_batch(edit self, count: Size) {
-  proved require 1 <= count <= min(@batch.size, @ring.waiting), @roots_scanned == @roots.size
-  claim @as_plain() == (old self).as_plain().after(count)
-  claim @scanned_so_far() == (old self).scanned_so_far() + count
-
-  proof {
-    @as_plain().object_batch(count)
-    @as_plain().targets_are_in_use(count)
-  }
-
-  @ring.next_batch(edit @batch[..count])
-  prove @batch[..count] == (old self).ring.marks().waiting[..count]
-  gather_links<link_count>(
-    @batch[..count],
-    @links,
-    edit @targets[..count * link_count],
-    @link_lists,
-  )
-  @ring.shade_all(edit @targets[..count * link_count])
-
-  // An importer proves this again for its own pool, and without these steps that can run too long.
-  proof {
-    prove @as_plain() == (old self).as_plain().after(count)
-    prove @as_plain().is_sound() by { (old self).as_plain().stays_sound(count) }
-  }
-}
-
-fn gather_links<n>(
-  batch: [u32],
-  links: [u32],
-  edit targets: [u32],
-  lists: ProofOnly<List<List<u32>>>,
-) {
-  require targets.size == batch.size * n
-  proved require are_link_lists<n>(lists, links), every index in batch { index < lists.size }
-  claim targets == targets_of(lists, batch)
-
-  for at, index in batch {
-    // An importer proves this for its own n, so it isn't left for the prover to find.
-    invariant targets[..at * n] == targets_of(lists, batch[..at])
-
-    // An object's links are side by side.
-    prove links[Int(index) * n..Int(index) * n + n] == lists[index]
-    targets[at * n..at * n + n].copy_from(links[Int(index) * n..Int(index) * n + n])
-  }
-}
-
-// Frees every event that's still unvisited, and returns how many those are.
-inline fn Treadmill.complete_cycle(edit self) -> Size {
-  proved require @roots_scanned == @roots.size, @ring.waiting == 0, @watches.unchecked == 0
-  claim @as_plain() == (old self).as_plain().step()
-  claim @completed_cycles() == (old self).completed_cycles() + 1
-
-  proof @as_plain().stays_sound(1)
-  @roots_scanned = 0
-  @watches.uncheck_all()
-  @ring.flip()
-}
-
-pub fn Treadmill.root_count(self) -> Size { @roots.size }
-
 // How many events are in each stretch of the ring.
 pub fn Treadmill.census(self) -> Census { @ring.census() }
 
 pub fn Treadmill.completed_cycles(self) -> Int { @ring.stamps.cycle }
 
-// Whether a handle finds nothing in both pools, or else the same value and the same links.
-pub spec fn Treadmill.has_same_event(
-  self,
-  other: Treadmill<T, link_count>,
-  handle: Handle,
-) -> Bool {
-  @has(handle) == other.has(handle)
-    and identical(@get(handle), other.get(handle))
-    and (not @has(handle)
-      or every slot in 0..link_count { @link(handle, slot) == other.link(handle, slot) })
-}
-
-// Whether some events are all in the pool, and no root or other event refers to any of them.
-pub spec fn Treadmill.is_cut_off(self, events: [Handle]) -> Bool {
-  (every event in events { @has(event) })
-    and (every slot in 0..@root_count() {
-      @root(slot) is not some(target) or not events.has(target)
-    })
-    and every other: Handle {
-      not @has(other) or events.has(other) or every slot in 0..link_count {
-        (@link(other, slot) catch _ { never }) is not some(target) or not events.has(target)
-      }
-    }
-}
-
-pub spec fn Treadmill.is_watched(self, event: Handle) -> Bool {
-  @has(event) and @watches.has(event.index)
-}
-
-// What `take_notice` would return, in order.
-pub spec fn Treadmill.ready_notices(self) -> List<Notice<T>> { @notices.items }
-
-// How many times the host has yet to be given a notice, whether or not it's ready.
-pub spec fn Treadmill.times_due(self, notice: Notice<T>) -> Int {
-  @times_ready(notice) + Int(@is_pending(notice))
-}
-
-internal spec fn Treadmill.times_ready(self, notice: Notice<T>) -> Int {
-  @ready_notices().count(ready => identical(ready, notice))
-}
-
-// Whether a notice is due, but is still a watch on a free object.
-spec fn Treadmill.is_pending(self, notice: Notice<T>) -> Bool {
-  index = notice.handle.index
-  @watches.has(index)
-    and @ring.stamps.colors[index] == :free
-    and @ring.stamps.generations[index] == notice.handle.generation
-    and identical(@values[index], notice.value)
-}
-
-// Whether a notice's event was watched and held its value, and has now been reclaimed.
-internal spec fn Treadmill.fell_due(
-  self,
-  before: Treadmill<T, link_count>,
-  notice: Notice<T>,
-) -> Bool {
-  before.is_watched(notice.handle)
-    and identical(before.get(notice.handle), some(notice.value))
-    and not @has(notice.handle)
-}
-
-// Whether the same events are watched and the same notices are due, though more may be ready.
-spec fn Treadmill.has_same_watches(self, before: Treadmill<T, link_count>) -> Bool {
-  @room_left() == before.room_left()
-    and (every event: Handle { @is_watched(event) == before.is_watched(event) })
-    and (every notice: Notice<T> { @times_due(notice) == before.times_due(notice) })
-    and is_prefix(before.ready_notices(), @ready_notices())
-}
-
-spec fn Treadmill.differs_only_in_watch(
-  self,
-  before: Treadmill<T, link_count>,
-  event: Handle,
-) -> Bool {
-  @as_plain() == before.as_plain()
-    and (every other: Handle { @has_same_event(before, other) })
-    and identical(@ready_notices(), before.ready_notices())
-    and (every other: Handle {
-      other == event or @is_watched(other) == before.is_watched(other)
-    })
-    and every notice: Notice<T> { @times_due(notice) == before.times_due(notice) }
-}
-
-internal spec fn is_prefix<T: Exact>(start: [T], whole: [T]) -> Bool {
-  start.size <= whole.size and identical(whole[..start.size], start)
-}
-
-internal spec fn Treadmill.watches_to_check(self) -> Int { @watches.unchecked }
-
-// After those, the cycle can't take more steps than this, even if every unvisited event is found.
-internal spec fn Treadmill.most_steps_left(self) -> Int {
-  @root_count() - @roots_scanned + @census().unvisited + @census().waiting + 1
-}
-
-spec fn Treadmill.census_total(self) -> Int {
-  census = @census()
-  census.free + census.unvisited + census.waiting + census.scanned
-}
-
-// The last cycle that an event is sure to be in the pool for. If it's gone, that's already ended.
-internal spec fn Treadmill.last_safe_cycle(self, handle: Handle) -> Int {
-  if not @has(handle) { return @completed_cycles() - 1 }
-  @completed_cycles() + Int(@ring.stamps.colors.get(handle.index) == :visited)
-}
-
-// Whether a handle's object has reached its generation, so that it can't be a later event's.
-internal spec fn Treadmill.has_issued(self, handle: Handle) -> Bool {
-  handle.index < @values.size and handle.generation <= @ring.stamps.generations[handle.index]
-}
-
-internal spec fn Treadmill.as_plain(self) -> Collector {
-  Collector {
-    marks: @ring.marks(),
-    roots: @roots,
-    links: @link_lists,
-    roots_scanned: @roots_scanned,
-    cycles: @ring.stamps.cycle,
-  }
-}
-
-spec fn are_link_lists<n>(lists: [List<u32>], links: [u32]) -> Bool {
-  links.size == lists.size * n and every index, list in lists {
-    list.size == n and every slot, target in list { target == links[index * n + slot] }
-  }
-}
-
-spec fn no_links(count: Int) -> List<u32> { range_list(0, count).map(_ => no_event) }
-
-spec fn object_of(target: Handle?) -> u32 { target?.index else no_event }
-
-spec fn Treadmill.scanned_so_far(self) -> Int { @roots_scanned + @census().scanned }
+// The rest are the calls' private helpers.
 
 // Shades an unvisited event that's being stored where the collector has already looked. That's
 // rare, and a `simd` function is never inlined, which keeps this code out of the host's loops.
