@@ -167,21 +167,9 @@ pub inline fn Treadmill.allocate(edit self, value: T) -> Handle fails PoolDry {
     every other: Handle { other.index != result.index or not (old self).has(other) }
   }
 
-  claim if succeeds {
-    every other: Handle { other == result or @has_same_event(old self, other) }
-  }
-
-  claim every slot in 0..@root_count() { @root(slot) == (old self).root(slot) }
+  claim if succeeds { @only_adds(old self, result) }
   claim if succeeds {
     @as_plain() == (old self).as_plain().with_object(result.index, no_links(link_count))
-  }
-
-  // Its handle has never been returned before.
-  claim if succeeds {
-    result.index < @values.size
-      and not (old self).has_issued(result)
-      and @ring.stamps.generations
-        == (old @ring.stamps.generations).with_item_at(result.index, result.generation)
   }
 
   if @watches.unchecked > 0 { @check_next_free() }
@@ -225,21 +213,9 @@ pub fn Treadmill.copy(edit self, original: Handle) -> Handle fails Reclaimed | P
   }
 
   // Every other event and root stays as it was, and the type's claims say the same of the watches.
-  claim if succeeds {
-    every other: Handle { other == result or @has_same_event(old self, other) }
-  }
-
-  claim every slot in 0..@root_count() { @root(slot) == (old self).root(slot) }
+  claim if succeeds { @only_adds(old self, result) }
   claim if succeeds {
     @as_plain() == (old self).as_plain().with_copy(result.index, original.index)
-  }
-
-  // Its handle has never been returned before.
-  claim if succeeds {
-    result.index < @values.size
-      and not (old self).has_issued(result)
-      and @ring.stamps.generations
-        == (old @ring.stamps.generations).with_item_at(result.index, result.generation)
   }
 
   value = @get(original) else fail Reclaimed { handle: original }

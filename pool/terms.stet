@@ -17,6 +17,18 @@ pub spec fn Treadmill.has_same_event(
       or every slot in 0..link_count { @link(handle, slot) == other.link(handle, slot) })
 }
 
+// Whether an event's handle has never been returned before, and every other event and every root is
+// as it was.
+spec fn Treadmill.only_adds(self, before: Treadmill<T, link_count>, event: Handle) -> Bool {
+  event.index < @values.size
+    and not before.has_issued(event)
+    and @ring.stamps.generations
+      == before.ring.stamps.generations.with_item_at(event.index, event.generation)
+    and (every other: Handle { other == event or @has_same_event(before, other) })
+    and @root_count() == before.root_count()
+    and every slot in 0..@root_count() { @root(slot) == before.root(slot) }
+}
+
 // Whether some events are all in the pool, and no root or other event refers to any of them.
 pub spec fn Treadmill.is_cut_off(self, events: [Handle]) -> Bool {
   (every event in events { @has(event) })
