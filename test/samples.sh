@@ -1,15 +1,8 @@
 #!/bin/sh
 # Hosts build on README.md's example of releasing samples, so this tests its own text.
 set -e
-package=$PWD
-project=$(mktemp -d)
-trap 'rm -rf "$project"' EXIT
-cd "$project"
-stet new . tool empty > /dev/null
-stet add "$package" synth/treadmill
-rm -f src/main.tests
-mkdir -p tmp
-awk '/^```/ { inside = /stet/ && ++seen == 2; next } inside' "$package/README.md" > tmp/example.txt
+. test/host/setup.sh
+readme_example 2 > tmp/example.txt
 status=0
 
 # Takes the blocks at which the note's root and the copy's are cleared, and what has to be printed

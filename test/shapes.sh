@@ -2,13 +2,7 @@
 # A user's proof repeats some of the package's for its own pool, so those have to pass for others
 # too: here with floats, handles in the values, and any number of links.
 set -e
-package=$PWD
-project=$(mktemp -d)
-trap 'rm -rf "$project"' EXIT
-cd "$project"
-stet new . tool empty > /dev/null
-stet add "$package" synth/treadmill
-rm -f src/main.tests
+. test/host/setup.sh
 
 for links in 0 1 9; do
   cat > src/main.stet <<END
