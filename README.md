@@ -214,7 +214,7 @@ Each call has its own claims too, in treadmill.stet. Those are also proved for t
 - That a pool has all its memory once it's made, even when it has watches or its stamps fill up (test/memory.sh).
 - What a program that imports the package can do. test/importer.sh builds, proves and runs the examples above with no warnings. It also checks that such a program can't forge a handle, go round the barrier or store a value that owns memory. test/shapes.sh proves and runs programs with 0, 1 and 9 links.
 - That the example releases each sample exactly once, and never while a note in the pool holds it. test/samples.sh runs its functions in random sessions, with dry pools and full room among them. That its counting never uses the heap is proved, by the claims that it shows.
-- That a program can't duplicate a pool, and can still move and share one (test/duplicates.sh). The pool is a `unique` type, so the compiler enforces that. It makes an exception for your tests, where `copy pool` is allowed.
+- That a program can't duplicate a pool, and can still move and share one (test/duplicates.sh, test/moving.sh). The pool is a `unique` type, so the compiler enforces that. It makes an exception for your tests, where `copy pool` is allowed.
 
 The proved rules are tested as well, in case a claim says the wrong thing. The tests compare the pool with a plain graph and a plain collector after generated actions, try every state of two tiny pools, and pin the benchmarks' answers at full size.
 
