@@ -171,7 +171,7 @@ For example, take 128 roots, 32,000 reachable notes and 128 new ones in each blo
 An event takes 20 bytes, plus 4 for each link, plus its value. A root takes 4. The collector's buffers add up to one byte for each event, and up to 16 KB more. If the pool has room for watches, an event takes 8 bytes more, and room for one watch takes 16 plus a value, rounded up to a multiple of 8. `new` writes to all of that memory, so that no later call has to wait for the system to supply it.
 
 ## Speed
-bench/live_coding.stet passes 50 million notes through a pool of 100,000, while 60,000 stay reachable in loops and queues that are edited at random. On a shared Xeon virtual machine that takes about 4 seconds and 4 MB, and over half of that time is the host's edits. A dose of 1,024 steps typically takes 9 µs, and one in a thousand takes over 25 µs. When the machine is busy it takes twice as long, and those slowest doses take over 100 µs. bench/main.stet is a similar load with larger values, and bench/unusual.stet has tiny pools, a long chain and a dense graph.
+bench/live_coding.stet passes 50 million notes through a pool of 100,000, while 60,000 stay reachable in loops and queues that are edited at random. On a shared Xeon virtual machine that takes about 4 seconds and 4 MB, and over half of that time is the host's edits. A dose of 1,024 steps typically takes 9 µs, and one in a thousand takes over 25 µs. When the machine is busy it takes twice as long, and those slowest doses take over 100 µs. bench/even_loops.stet is a similar load with larger values, and bench/unusual.stet has tiny pools, a long chain and a dense graph.
 
 The collector scans in batches, so that its cache misses overlap. It's fastest with a dose of hundreds of steps and many voices. With a small dose, or a single chain, it scans one event at a time.
 

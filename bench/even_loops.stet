@@ -1,6 +1,9 @@
 // Passes fifty million events through a pool of a hundred thousand, and prints how long that took.
 // Each voice is a loop of notes, linked both ways. The host edits voices at random, which scatters
 // the ring across memory, and checks each note that it replaces.
+//
+// It differs from live_coding.stet in that every voice is a loop of the same length, one is retyped
+// in every block, no notes are swapped, and a note takes 16 bytes and not 8.
 import random
 import treadmill { Handle, Treadmill }
 
