@@ -6,6 +6,7 @@
 // in every block, no notes are swapped, and a note takes 16 bytes and not 8.
 import random
 import treadmill { Handle, Treadmill }
+import ./dose_times { DoseTimes }
 
 const capacity = 100_000
 const total_events = 50_000_000
@@ -61,7 +62,7 @@ fn main() {
   var pool = Pool.new(capacity, voice_count, Note { voice: 0, number: 0 }), rng = random.new(1)
   for voice in 0..voice_count { retype_loop(edit pool, voice) }
 
-  var doses = List<Duration>(), freed = 0
+  var doses = DoseTimes.new(), freed = 0
   start = Clock.monotonic()
   for _ in 0..total_events.ceil_div(events_per_block) {
     retype_loop(edit pool, rng.below(voice_count))
@@ -71,17 +72,14 @@ fn main() {
 
     dose_start = Clock.monotonic()
     freed += pool.collect(dose).freed
-    doses.push(Clock.monotonic() - dose_start)
+    doses.add(Clock.monotonic() - dose_start)
   }
 
   elapsed = Clock.monotonic() - start
-  doses.sort()
   Console.print(
     "{freed.with_commas()} events freed in {pool.completed_cycles()} cycles, in {elapsed}"
   )
-  Console.print(
-    "median dose {doses[doses.size / 2]}, 99.9th percentile {doses[doses.size * 999 / 1000]}"
-  )
+  Console.print("{doses.summary()}")
 
   last_cycle = pool.completed_cycles() + 2
   while pool.completed_cycles() < last_cycle { _ = pool.collect(dose) }

@@ -4,6 +4,7 @@
 // It prints a checksum of every answer that the pool gave, and logs its times.
 import random
 import treadmill { Handle, Treadmill }
+import ./dose_times { DoseTimes }
 
 const capacity = 100_000
 const total_events = 50_000_000
@@ -117,17 +118,6 @@ fn Host.audio_block(edit self) {
   for _ in 0..swaps_per_block { @swap_notes(@rng.below(voice_count)) }
 }
 
-// `counts` holds how many doses took each number of microseconds.
-fn percentile(counts: [Int], per_thousand: Int) -> Int {
-  var left = counts.sum() * per_thousand / 1000
-  for micros, count in counts {
-    left -= count
-    if left < 0 { return micros }
-  }
-
-  counts.size
-}
-
 fn main() {
   var rng = random.new(1), lengths = List<Int>()
   for _ in 0..voice_count { lengths.push(random_length(edit rng)) }
@@ -135,7 +125,7 @@ fn main() {
   var host = Host { pool: Pool.new(capacity, voice_count, blank), rng, lengths }
   for voice in 0..voice_count { host.retype(voice) }
 
-  var dose_counts = List.filled(1000, 0), collecting = 0s, freed = 0
+  var doses = DoseTimes.new(), collecting = 0s, freed = 0
   start = Clock.monotonic()
   for _ in 0..total_events.ceil_div(events_per_block) {
     host.audio_block()
@@ -144,7 +134,7 @@ fn main() {
     progress = host.pool.collect(dose)
     took = Clock.monotonic() - dose_start
     collecting += took
-    dose_counts[min(took.micros(), dose_counts.size - 1)] += 1
+    doses.add(took)
 
     freed += progress.freed
     census = host.pool.census()
@@ -154,9 +144,7 @@ fn main() {
   }
 
   Log.line("{Clock.monotonic() - start} in all, and {collecting} of that collecting")
-  Log.line(
-    "median dose {percentile(dose_counts, 500)} us, 99.9th percentile {percentile(dose_counts, 999)} us"
-  )
+  Log.line(doses.summary())
 
   cycles = host.pool.completed_cycles()
   while host.pool.completed_cycles() < cycles + 2 { _ = host.pool.collect(dose) }

@@ -1,6 +1,7 @@
 // Passes twenty million watched notes through 64 queues in a pool of a hundred thousand. It checks
 // that each one's serial number comes back exactly once, and never while the note is queued.
 import treadmill { Treadmill }
+import ./dose_times { DoseTimes }
 
 const capacity = 100_000
 const total_notes = 20_000_000
@@ -54,7 +55,7 @@ fn main() {
     has_come_back: List.filled(total_notes, false),
   }
 
-  var doses = List<Duration>()
+  var doses = DoseTimes.new()
   start = Clock.monotonic()
   for _ in 0..reachable { host.add_note() }
   while host.added < total_notes {
@@ -65,7 +66,7 @@ fn main() {
 
     dose_start = Clock.monotonic()
     steps = host.pool.collect(dose).steps
-    doses.push(Clock.monotonic() - dose_start)
+    doses.add(Clock.monotonic() - dose_start)
     if steps > dose { panic("the collector went over its dose") }
     host.take_notices()
   }
@@ -82,8 +83,5 @@ fn main() {
   if host.pool.room_left() != watch_room { panic("some room was never given back") }
 
   Console.print("{total_notes.with_commas()} notices in {Clock.monotonic() - start}")
-  doses.sort()
-  Console.print(
-    "median dose {doses[doses.size / 2]}, 99.9th percentile {doses[doses.size * 999 / 1000]}"
-  )
+  Console.print("{doses.summary()}")
 }
