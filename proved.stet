@@ -5,22 +5,7 @@ import ./treadmill { Capacity, Handle, Notice, Treadmill, is_prefix }
 
 type Pool = Treadmill<Int, 2>
 
-// Makes every call that a host might make on its audio thread.
-pub fn audio_block(edit pool: Pool, handle: Handle, slot: Size, dose: Size) {
-  claim never allocates
-  claim never frees
-  claim terminates
-
-  event = pool.allocate(pool.get(handle) else 0)
-  _ = pool.copy(handle)
-  pool.set_link(event, slot, pool.link(handle, slot))
-  pool.set_root(slot, pool.root(slot))
-  pool.watch(event)
-  pool.cancel_watch(handle)
-  _ = pool.collect(dose)
-  _ = (pool.take_notice(), pool.room_left())
-  _ = (pool.has(event), pool.census(), pool.completed_cycles(), pool.root_count())
-}
+// Most of the rules hold for any list of actions, so first comes what one action does.
 
 // All that a host can do to a pool.
 pub type Action =
@@ -81,6 +66,19 @@ fn act(edit pool: Pool, action: Action) {
   }
 }
 
+// What an action would store in roots or links. A copy stores its original's links.
+fn stored_by(pool: Pool, action: Action) -> [Handle?; 2] {
+  match action {
+    :set_root(_, target) | :set_link(_, _, target) => [target, none]
+    :copy(original) => ([pool.link(original, 0), pool.link(original, 1)]) catch _ { [none, none] }
+    else => [none, none]
+  }
+}
+
+spec fn dose_of(action: Action) -> Int {
+  if action is :collect(dose) { dose } else { 0 }
+}
+
 // What an action does to the watches and the notices.
 spec fn keeps_notices(before: Pool, action: Action, pool: Pool) -> Bool {
   opaque
@@ -113,34 +111,7 @@ spec fn is_watched_after(pool: Pool, action: Action, event: Handle, was_watched:
   }
 }
 
-// What an action would store in roots or links. A copy stores its original's links.
-fn stored_by(pool: Pool, action: Action) -> [Handle?; 2] {
-  match action {
-    :set_root(_, target) | :set_link(_, _, target) => [target, none]
-    :copy(original) => ([pool.link(original, 0), pool.link(original, 1)]) catch _ { [none, none] }
-    else => [none, none]
-  }
-}
-
-// No call panics, with any handle, unless its slot doesn't exist or a count has reached 2^63.
-pub fn nothing_panics(
-  capacity: Capacity,
-  root_count: Size,
-  watch_room: Size,
-  actions: [Action],
-  handle: Handle,
-  slot: Size,
-) {
-  claim never panics except [stamps.counted]
-
-  var pool = Pool.new(capacity, root_count, 0, watch_room)
-  for action in actions { act(edit pool, action) }
-  _ = (pool.has(handle), pool.get(handle), pool.census(), pool.completed_cycles(), pool.room_left())
-  if slot < pool.root_count() { _ = pool.root(slot) }
-  if slot < 2 {
-    _ = pool.link(handle, slot) catch _ { return }
-  }
-}
+// These rules are about the events that are kept.
 
 // The event that's reached from a root by following the links in these slots.
 pub spec fn reached(pool: Pool, root: Size, path: [Size]) -> Handle? {
@@ -221,6 +192,84 @@ pub fn retuning_changes_one_value(edit pool: Pool, event: Handle, value: Int) {
   if edit pool.get(event) is some(held) { held = value }
 }
 
+// These are about the events that are freed.
+
+// Garbage is free within two completed cycles, whatever the host does short of storing it again.
+pub fn garbage_is_freed(edit pool: Pool, garbage: [Handle], actions: [Action]) {
+  proved require pool.is_cut_off(garbage)
+  claim if pool.completed_cycles() >= (old pool).completed_cycles() + 2 {
+    every event in garbage { not pool.has(event) }
+  }
+
+  spec since = pool.completed_cycles()
+  proof treadmill.cut_off_is_doomed(pool, garbage)
+  for action in actions {
+    invariant pool.has_doomed(garbage, since)
+
+    if stored_by(pool, action).any(target => target is some(event) and garbage.has(event)) {
+      continue
+    }
+
+    act(edit pool, action)
+  }
+}
+
+// `garbage_is_freed` applies to all the events that no root leads to, loops included.
+pub proof fn unreachable_events_are_cut_off(pool: Pool, garbage: [Handle]) {
+  require every event: Handle {
+    garbage.has(event) == (pool.has(event) and not is_reachable(pool, event))
+  }
+
+  claim pool.is_cut_off(garbage)
+
+  prove every root in 0..pool.root_count() {
+    pool.root(root) is not some(event) or is_reachable(pool, event)
+  } by {
+    route_counts(pool, Route { root, path: [] })
+  }
+
+  prove every route: Route {
+    if reached(pool, route.root, route.path) is some(source) {
+      every slot in 0..2 {
+        pool.link(source, slot) is not some(event) or is_reachable(pool, event)
+      }
+    }
+  } by {
+    route_counts(pool, Route { ..route, path: route.path + [0] })
+    route_counts(pool, Route { ..route, path: route.path + [1] })
+  }
+}
+
+spec data Route { root: Size, path: List<Size> }
+
+spec fn is_reachable(pool: Pool, event: Handle) -> Bool {
+  any route: Route { reached(pool, route.root, route.path) == event }
+}
+
+proof fn route_counts(pool: Pool, route: Route) {
+  claim if reached(pool, route.root, route.path) is some(event) { is_reachable(pool, event) }
+}
+
+// Cycles do get completed. However the host edits the pool meanwhile, a cycle ends once its
+// doses add up to more than the roots, and the watches and events that it had yet to look at.
+pub fn cycles_complete(edit pool: Pool, actions: [Action]) {
+  spec start = old pool
+  spec work = start.watches_to_check()
+    + start.root_count()
+    + start.census().unvisited
+    + start.census().waiting
+  claim if actions.sum(dose_of) > work { pool.completed_cycles() > start.completed_cycles() }
+
+  for at, action in actions {
+    invariant pool.completed_cycles() >= start.completed_cycles()
+    invariant pool.completed_cycles() > start.completed_cycles()
+      or pool.watches_to_check() + pool.most_steps_left()
+        <= start.watches_to_check() + start.most_steps_left() - actions[..at].sum(dose_of)
+
+    act(edit pool, action)
+  }
+}
+
 // If a handle once found an event and later doesn't, then it never finds one again.
 pub fn stale_handles_stay_stale(
   edit pool: Pool,
@@ -247,49 +296,7 @@ pub fn stale_handles_stay_stale(
   pool.get(handle) is none
 }
 
-// Garbage is free within two completed cycles, whatever the host does short of storing it again.
-pub fn garbage_is_freed(edit pool: Pool, garbage: [Handle], actions: [Action]) {
-  proved require pool.is_cut_off(garbage)
-  claim if pool.completed_cycles() >= (old pool).completed_cycles() + 2 {
-    every event in garbage { not pool.has(event) }
-  }
-
-  spec since = pool.completed_cycles()
-  proof treadmill.cut_off_is_doomed(pool, garbage)
-  for action in actions {
-    invariant pool.has_doomed(garbage, since)
-
-    if stored_by(pool, action).any(target => target is some(event) and garbage.has(event)) {
-      continue
-    }
-
-    act(edit pool, action)
-  }
-}
-
-// Those cycles do get completed. However the host edits the pool meanwhile, a cycle ends once its
-// doses add up to more than the roots, and the watches and events that it had yet to look at.
-pub fn cycles_complete(edit pool: Pool, actions: [Action]) {
-  spec start = old pool
-  spec work = start.watches_to_check()
-    + start.root_count()
-    + start.census().unvisited
-    + start.census().waiting
-  claim if actions.sum(dose_of) > work { pool.completed_cycles() > start.completed_cycles() }
-
-  for at, action in actions {
-    invariant pool.completed_cycles() >= start.completed_cycles()
-    invariant pool.completed_cycles() > start.completed_cycles()
-      or pool.watches_to_check() + pool.most_steps_left()
-        <= start.watches_to_check() + start.most_steps_left() - actions[..at].sum(dose_of)
-
-    act(edit pool, action)
-  }
-}
-
-spec fn dose_of(action: Action) -> Int {
-  if action is :collect(dose) { dose } else { 0 }
-}
+// These are about notices.
 
 // Each event that's reclaimed while watched gives exactly one notice, on time, and there's no
 // other. The host keeps its own record of whether it's owed some notice, from the pool's answers
@@ -374,38 +381,41 @@ spec fn comes_first(notices: [Notice<Int>], earlier: Notice<Int>, later: Notice<
   notices.find(earlier) is some(at) and not notices[..at + 1].has(later)
 }
 
-spec data Route { root: Size, path: List<Size> }
+// These are about what no call does.
 
-spec fn is_reachable(pool: Pool, event: Handle) -> Bool {
-  any route: Route { reached(pool, route.root, route.path) == event }
-}
+// No call panics, with any handle, unless its slot doesn't exist or a count has reached 2^63.
+pub fn nothing_panics(
+  capacity: Capacity,
+  root_count: Size,
+  watch_room: Size,
+  actions: [Action],
+  handle: Handle,
+  slot: Size,
+) {
+  claim never panics except [stamps.counted]
 
-// So that applies to all the events that no root leads to, loops included.
-pub proof fn unreachable_events_are_cut_off(pool: Pool, garbage: [Handle]) {
-  require every event: Handle {
-    garbage.has(event) == (pool.has(event) and not is_reachable(pool, event))
-  }
-
-  claim pool.is_cut_off(garbage)
-
-  prove every root in 0..pool.root_count() {
-    pool.root(root) is not some(event) or is_reachable(pool, event)
-  } by {
-    route_counts(pool, Route { root, path: [] })
-  }
-
-  prove every route: Route {
-    if reached(pool, route.root, route.path) is some(source) {
-      every slot in 0..2 {
-        pool.link(source, slot) is not some(event) or is_reachable(pool, event)
-      }
-    }
-  } by {
-    route_counts(pool, Route { ..route, path: route.path + [0] })
-    route_counts(pool, Route { ..route, path: route.path + [1] })
+  var pool = Pool.new(capacity, root_count, 0, watch_room)
+  for action in actions { act(edit pool, action) }
+  _ = (pool.has(handle), pool.get(handle), pool.census(), pool.completed_cycles(), pool.room_left())
+  if slot < pool.root_count() { _ = pool.root(slot) }
+  if slot < 2 {
+    _ = pool.link(handle, slot) catch _ { return }
   }
 }
 
-proof fn route_counts(pool: Pool, route: Route) {
-  claim if reached(pool, route.root, route.path) is some(event) { is_reachable(pool, event) }
+// Makes every call that a host might make on its audio thread.
+pub fn audio_block(edit pool: Pool, handle: Handle, slot: Size, dose: Size) {
+  claim never allocates
+  claim never frees
+  claim terminates
+
+  event = pool.allocate(pool.get(handle) else 0)
+  _ = pool.copy(handle)
+  pool.set_link(event, slot, pool.link(handle, slot))
+  pool.set_root(slot, pool.root(slot))
+  pool.watch(event)
+  pool.cancel_watch(handle)
+  _ = pool.collect(dose)
+  _ = (pool.take_notice(), pool.room_left())
+  _ = (pool.has(event), pool.census(), pool.completed_cycles(), pool.root_count())
 }
