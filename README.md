@@ -188,7 +188,7 @@ These hold for a pool of Ints with two links, of any capacity and with any numbe
 - **A stale handle never finds anything again,** however long the pool runs and however often the event's memory is reused (`stale_handles_stay_stale`).
 - **Each event that's reclaimed while watched gives exactly one notice,** with its own handle and last value, and you get no other. It's ready once the next cycle has completed (`notices_come_exactly_once`).
 - A notice is taken before that of any event that's reclaimed in a later cycle (`earlier_notices_come_first`).
-- A new event outlives the cycle in which it was made (`new_events_outlive_their_cycle`, `copies_outlive_their_cycle`).
+- A new event outlives the cycle in which it was made (`new_events_outlive_their_cycle`).
 - Changing a value through `get` changes no other value, link or root (`retuning_changes_one_value`).
 - No call panics, unless its slot is out of range, memory runs out, or a count of cycles or reuses reaches 2^63 (`nothing_panics`, and `counts_last_until_their_limit` in proofs/stamps.stet).
 - Once a pool is made, no call allocates or frees heap memory, or loops forever (`audio_block`).

@@ -151,29 +151,24 @@ proof fn same_path(before: Pool, after: Pool, root: Size, path: [Size]) {
   if path.size > 0 { same_path(before, after, root, path[..path.size - 1]) }
 }
 
+pub type Origin = allocated(Int) | copy_of(Handle)
+
 // A new event outlives the cycle in which it was made, even if nothing refers to it.
-pub fn new_events_outlive_their_cycle(edit pool: Pool, value: Int, actions: [Action]) -> Handle {
+pub fn new_events_outlive_their_cycle(
+  edit pool: Pool,
+  origin: Origin,
+  actions: [Action],
+) -> Handle {
   spec next_cycle = (old pool).completed_cycles() + 1
-  claim fails == ((old pool).census().free == 0)
+  spec is_stale = origin is :copy_of(original) and not (old pool).has(original)
+  claim fails == (is_stale or (old pool).census().free == 0)
   claim if succeeds and pool.completed_cycles() <= next_cycle { pool.has(result) }
 
-  event = pool.allocate(value)
-  for action in actions {
-    invariant pool.last_safe_cycle(event) >= next_cycle
-
-    act(edit pool, action)
+  event = match origin {
+    :allocated(value) => pool.allocate(value)
+    :copy_of(original) => pool.copy(original)
   }
 
-  event
-}
-
-// So does a copy.
-pub fn copies_outlive_their_cycle(edit pool: Pool, original: Handle, actions: [Action]) -> Handle {
-  spec next_cycle = (old pool).completed_cycles() + 1
-  claim fails == (not (old pool).has(original) or (old pool).census().free == 0)
-  claim if succeeds and pool.completed_cycles() <= next_cycle { pool.has(result) }
-
-  event = pool.copy(original)
   for action in actions {
     invariant pool.last_safe_cycle(event) >= next_cycle
 
