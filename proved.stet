@@ -3,7 +3,9 @@
 import ./stamps
 import ./treadmill { Capacity, Handle, Notice, Treadmill, is_prefix }
 
-type Pool = Treadmill<Int, 2>
+const link_count = 2
+
+type Pool = Treadmill<Int, link_count>
 
 // Most of the rules hold for any list of actions, so first comes what one action does.
 
@@ -38,26 +40,26 @@ fn act(edit pool: Pool, action: Action) {
   match action {
     :allocate(value) => {
       _event = pool.allocate(value) catch _ { return }
-      proof treadmill.doomed_after_allocate(pool, before, _event)
+      proof pool.doomed_after_allocate(before, _event)
     }
     :copy(original) => {
       _event = pool.copy(original) catch _ { return }
-      proof treadmill.doomed_after_copy(pool, before, original, _event)
+      proof pool.doomed_after_copy(before, original, _event, stored_by(before, action))
     }
     :retune(handle, value) => if edit pool.get(handle) is some(held) { held = value }
     :set_root(slot, target) => if slot < pool.root_count() {
       pool.set_root(slot, target) catch _ { return }
 
       // Only the group that has the target can be saved by this.
-      proof treadmill.doomed_after_set_root(pool, before, slot, target)
+      proof pool.doomed_after_set_root(before, slot, target)
     }
-    :set_link(source, slot, target) => if slot < 2 {
+    :set_link(source, slot, target) => if slot < link_count {
       pool.set_link(source, slot, target) catch _ { return }
-      proof treadmill.doomed_after_set_link(pool, before, source, slot, target)
+      proof pool.doomed_after_set_link(before, source, slot, target)
     }
     :collect(dose) => {
       _progress = pool.collect(dose)
-      proof treadmill.doomed_after_collect(pool, before, _progress.steps - checks)
+      proof pool.doomed_after_collect(before, _progress.steps - checks)
       proof before.as_plain().visited_objects_last(_progress.steps - checks)
     }
     :watch(event) => pool.watch(event) catch _ { return }
@@ -67,7 +69,7 @@ fn act(edit pool: Pool, action: Action) {
 }
 
 // What an action would store in roots or links. A copy stores its original's links.
-fn stored_by(pool: Pool, action: Action) -> [Handle?; 2] {
+fn stored_by(pool: Pool, action: Action) -> [Handle?; link_count] {
   match action {
     :set_root(_, target) | :set_link(_, _, target) => [target, none]
     :copy(original) => ([pool.link(original, 0), pool.link(original, 1)]) catch _ { [none, none] }
@@ -119,7 +121,7 @@ pub spec fn reached(pool: Pool, root: Size, path: [Size]) -> Handle? {
 
   last = path.last() else return if root < pool.root_count() { pool.root(root) } else { none }
   source = try reached(pool, root, path[..path.size - 1])
-  if last < 2 {
+  if last < link_count {
     pool.link(source, last) catch _ { never }
   } else {
     none
@@ -197,7 +199,7 @@ pub fn garbage_is_freed(edit pool: Pool, garbage: [Handle], actions: [Action]) {
   }
 
   spec since = pool.completed_cycles()
-  proof treadmill.cut_off_is_doomed(pool, garbage)
+  proof pool.cut_off_is_doomed(garbage)
   for action in actions {
     invariant pool.has_doomed(garbage, since)
 
@@ -225,7 +227,7 @@ pub proof fn unreachable_events_are_cut_off(pool: Pool, garbage: [Handle]) {
 
   prove every route: Route {
     if reached(pool, route.root, route.path) is some(source) {
-      every slot in 0..2 {
+      every slot in 0..link_count {
         pool.link(source, slot) is not some(event) or is_reachable(pool, event)
       }
     }
@@ -393,7 +395,7 @@ pub fn nothing_panics(
   for action in actions { act(edit pool, action) }
   _ = (pool.has(handle), pool.get(handle), pool.census(), pool.completed_cycles(), pool.room_left())
   if slot < pool.root_count() { _ = pool.root(slot) }
-  if slot < 2 {
+  if slot < link_count {
     _ = pool.link(handle, slot) catch _ { return }
   }
 }

@@ -3,9 +3,6 @@
 
 part of treadmill
 
-// The pool that proved.stet is about.
-type Pool = Treadmill<Int, 2>
-
 // Whether nothing outside a group refers to it, and it's as far gone as it should be if that's been
 // so from the cycle `since`. The group has a Bool for each object.
 spec fn is_doomed(plain: Collector, group: [Bool], since: Int) -> Bool {
@@ -82,19 +79,19 @@ internal spec fn Treadmill.has_doomed(self, events: [Handle], since: Int) -> Boo
     and is_doomed(@as_plain(), objects_of(@ring.stamps.generations, events), since)
 }
 
-internal proof fn cut_off_is_doomed(pool: Pool, events: [Handle]) {
-  require pool.is_cut_off(events)
-  claim pool.has_doomed(events, pool.completed_cycles())
+internal proof fn Treadmill.cut_off_is_doomed(self, events: [Handle]) {
+  require @is_cut_off(events)
+  claim @has_doomed(events, @completed_cycles())
 
-  spec group = objects_of(pool.ring.stamps.generations, events)
+  spec group = objects_of(@ring.stamps.generations, events)
   prove every index in 1..group.size {
-    if not group[index] and is_in_use(pool.ring.stamps.colors, index) {
-      every target in pool.link_lists[index] { not is_among(group, target) }
+    if not group[index] and is_in_use(@ring.stamps.colors, index) {
+      every target in @link_lists[index] { not is_among(group, target) }
     }
   } by {
-    if pool.handle_of(u32(index)) is some(source) {
-      prove every slot in 0..2 {
-        pool.link(source, slot) == pool.handle_of(pool.link_lists[index][slot])
+    if @handle_of(u32(index)) is some(source) {
+      prove every slot in 0..link_count {
+        @link(source, slot) == @handle_of(@link_lists[index][slot])
       }
     }
   }
@@ -117,80 +114,101 @@ internal spec fn Treadmill.keeps_doomed(
 
 // Each of the lemmas below requires what its call claims.
 
-internal proof fn doomed_after_collect(pool: Pool, before: Pool, steps: Int) {
-  require pool.ring.stamps.generations == before.ring.stamps.generations
-  require pool.as_plain() == before.as_plain().after(steps)
-  claim pool.keeps_doomed(before, [])
+internal proof fn Treadmill.doomed_after_collect(
+  self,
+  before: Treadmill<T, link_count>,
+  steps: Int,
+) {
+  require @ring.stamps.generations == before.ring.stamps.generations
+  require @as_plain() == before.as_plain().after(steps)
+  claim @keeps_doomed(before, [])
 
   prove every events: List<Handle> {
     every since: Int {
-      if before.has_doomed(events, since) { pool.has_doomed(events, since) }
+      if before.has_doomed(events, since) { @has_doomed(events, since) }
     }
   } by {
     doomed_after_steps(
       before.as_plain(),
-      objects_of(pool.ring.stamps.generations, events),
+      objects_of(@ring.stamps.generations, events),
       since,
       steps,
     )
   }
 }
 
-internal proof fn doomed_after_set_root(pool: Pool, before: Pool, slot: Size, target: Handle?) {
-  require pool.ring.stamps.generations == before.ring.stamps.generations
+internal proof fn Treadmill.doomed_after_set_root(
+  self,
+  before: Treadmill<T, link_count>,
+  slot: Size,
+  target: Handle?,
+) {
+  require @ring.stamps.generations == before.ring.stamps.generations
   require slot < before.root_count(), target is not some(event) or before.has(event)
-  require pool.as_plain() == before.as_plain().with_root(slot, object_of(target))
-  claim pool.keeps_doomed(before, [target])
+  require @as_plain() == before.as_plain().with_root(slot, object_of(target))
+  claim @keeps_doomed(before, [target])
 }
 
-internal proof fn doomed_after_set_link(
-  pool: Pool,
-  before: Pool,
+internal proof fn Treadmill.doomed_after_set_link(
+  self,
+  before: Treadmill<T, link_count>,
   source: Handle,
   slot: Size,
   target: Handle?,
 ) {
-  require pool.ring.stamps.generations == before.ring.stamps.generations
-  require slot < 2, before.has(source), target is not some(event) or before.has(event)
-  require pool.as_plain() == before.as_plain().with_link(source.index, slot, object_of(target))
-  claim pool.keeps_doomed(before, [target])
+  require @ring.stamps.generations == before.ring.stamps.generations
+  require slot < link_count, before.has(source), target is not some(event) or before.has(event)
+  require @as_plain() == before.as_plain().with_link(source.index, slot, object_of(target))
+  claim @keeps_doomed(before, [target])
 }
 
-internal proof fn doomed_after_allocate(pool: Pool, before: Pool, event: Handle) {
+internal proof fn Treadmill.doomed_after_allocate(
+  self,
+  before: Treadmill<T, link_count>,
+  event: Handle,
+) {
   require event.index < before.values.size, not before.has_issued(event)
-  require pool.ring.stamps.generations
+  require @ring.stamps.generations
     == before.ring.stamps.generations.with_item_at(event.index, event.generation)
-  require pool.as_plain() == before.as_plain().with_object(event.index, no_links(2))
-  claim pool.keeps_doomed(before, [])
+  require @as_plain() == before.as_plain().with_object(event.index, no_links(link_count))
+  claim @keeps_doomed(before, [])
 
   prove every events: List<Handle> {
     every since: Int {
-      if before.has_doomed(events, since) { pool.has_doomed(events, since) }
+      if before.has_doomed(events, since) { @has_doomed(events, since) }
     }
   } by {
-    prove objects_of(pool.ring.stamps.generations, events)
+    prove objects_of(@ring.stamps.generations, events)
       == objects_of(before.ring.stamps.generations, events).with_item_at(event.index, false)
   }
 }
 
-internal proof fn doomed_after_copy(pool: Pool, before: Pool, original: Handle, event: Handle) {
+internal proof fn Treadmill.doomed_after_copy(
+  self,
+  before: Treadmill<T, link_count>,
+  original: Handle,
+  event: Handle,
+  links: [Handle?],
+) {
   require before.has(original), event.index < before.values.size, not before.has_issued(event)
-  require pool.ring.stamps.generations
+  require @ring.stamps.generations
     == before.ring.stamps.generations.with_item_at(event.index, event.generation)
-  require pool.as_plain() == before.as_plain().with_copy(event.index, original.index)
-  claim pool.keeps_doomed(before, [before.link(original, 0), before.link(original, 1)])
+  require @as_plain() == before.as_plain().with_copy(event.index, original.index)
+  require links.size == link_count,
+    every slot, target in links { target == before.link(original, slot) }
+  claim @keeps_doomed(before, links)
 
   prove every events: List<Handle> {
     every since: Int {
-      if before.has_doomed(events, since) and every slot in 0..2 {
+      if before.has_doomed(events, since) and every slot in 0..link_count {
         before.link(original, slot) is not some(target) or not events.has(target)
       } {
-        pool.has_doomed(events, since)
+        @has_doomed(events, since)
       }
     }
   } by {
     spec group = objects_of(before.ring.stamps.generations, events)
-    prove objects_of(pool.ring.stamps.generations, events) == group.with_item_at(event.index, false)
+    prove objects_of(@ring.stamps.generations, events) == group.with_item_at(event.index, false)
     doomed_with_copy(before.as_plain(), group, since, event.index, original.index)
   }
 }
