@@ -7,7 +7,7 @@ pub type Queue<T: Plain> {
 }
   claim @count <= @slots.size, @first < max(@slots.size, 1), @items.size == @count
   claim every at in 0..@count {
-    identical(@items[at], @slots[wrapped(@first + at, @slots.size)])
+    identical(@items[at], @slots[wrapped_past_end(@first + at, @slots.size)])
   }
 
 pub fn Queue.new(capacity: Size, blank: T) -> Queue<T> {
@@ -23,7 +23,7 @@ pub fn Queue.push(edit self, item: T) {
   proved require @count < @capacity()
   claim identical(@items, old @items + [item])
 
-  @slots[wrapped(@first + @count, @slots.size)] = item
+  @slots[wrapped_past_end(@first + @count, @slots.size)] = item
   @count += 1
   @items = proof_only(@items + [item])
 }
@@ -39,12 +39,12 @@ pub fn Queue.pop(edit self) -> T? {
   if @count == 0 { return none }
 
   item = @slots[@first]
-  @first = wrapped(@first + 1, @slots.size)
+  @first = wrapped_past_end(@first + 1, @slots.size)
   @count -= 1
   @items = proof_only(@items[1..])
   some(item)
 }
 
-fn wrapped(place: Int, size: Size) -> Int {
+fn wrapped_past_end(place: Int, size: Size) -> Int {
   if place < size { place } else { place - size }
 }

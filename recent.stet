@@ -6,7 +6,8 @@ pub type Recent {
 } where items.size.is_power_of_two()
   claim @items.size <= 1 << 30
   claim every at in max(0, @added.size - @items.size)..@added.size {
-    @items[wrapped((@end & (@items.size - 1)) - @added.size + at, @items.size)] == @added[at]
+    @items[wrapped_before_start((@end & (@items.size - 1)) - @added.size + at, @items.size)]
+      == @added[at]
   }
 
 // Makes a buffer that keeps more than `count`.
@@ -55,7 +56,7 @@ pub fn Recent.read(self, count: u32, edit batch: [u32]) {
 
 fn Recent.place_of(self, position: u32) -> Size { position & (@items.size - 1) }
 
-spec fn wrapped(place: Int, size: Int) -> Int {
+spec fn wrapped_before_start(place: Int, size: Int) -> Int {
   if place < 0 { place + size } else { place }
 }
 
@@ -65,6 +66,6 @@ proof fn move_end(end: u32, count: u32, size: Size) {
 
   spec place = end & (size - 1)
   claim 0 <= place < size
-  claim (end +% count) & (size - 1) == wrapped(place + count - size, size) by bits
-  claim (end -% count) & (size - 1) == wrapped(place - count, size) by bits
+  claim (end +% count) & (size - 1) == wrapped_before_start(place + count - size, size) by bits
+  claim (end -% count) & (size - 1) == wrapped_before_start(place - count, size) by bits
 }

@@ -4,9 +4,10 @@
 // that's this cycle, unvisited if it's the last one, and otherwise free. So counting a cycle
 // recolors every object without touching any. The high bits count how often it's been handed out.
 //
-// Both parts run out, and neither is allowed to give a wrong answer when it does. `refresh` keeps a
-// free object's color from coming round again, and a full count carries on in `overflow`. So the
-// claims here are about plain colors and generations, and no other proof has to look at a bit.
+// Both parts run out, and neither is allowed to give a wrong answer when it does. `next_cycle`
+// refreshes a few stamps each time, so that a free object's color never comes round again, and a
+// full count carries on in `overflow`. So the claims here are about plain colors and generations,
+// and no other proof has to look at a bit.
 
 part proofs/stamps
 
@@ -44,7 +45,7 @@ pub type Stamps {
     0 <= @cycle - @dates[index] <= 2 + since_turn(index, turn_of(@cycle, @color_mask), @color_mask)
   }
 
-type Mask = u32 where it < is_full
+type Mask = u32 where it < full_bit
 type Count = Int where it >= 0
 
 // At a billion a second, a count would last for 292 years.
@@ -59,7 +60,7 @@ const refresh_size = 64
 const min_color_bits = 8
 
 // The count is full once it carries into this bit.
-const is_full: u32 = 1 << 31
+const full_bit: u32 = 1 << 31
 
 // How many objects ahead `visit_all` asks for memory.
 const lookahead = 24
@@ -102,7 +103,7 @@ fn with_color_bits(count: Size, color_bits: Int) -> Stamps {
 pub spec fn is_generation(number: Int) -> Bool {
   opaque
 
-  number >= 0 or u32.wrap(number) & (is_full | ~u32.wrap(number >> 32)) == 0
+  number >= 0 or u32.wrap(number) & (full_bit | ~u32.wrap(number >> 32)) == 0
 }
 
 fn color_of(cycle: Int, color_mask: u32) -> u32 {
@@ -191,7 +192,7 @@ pub inline fn Stamps.generation(self, index: u32) -> Int {
 
   proof read_generation(self, index)
   word = @words[index]
-  if word < is_full { return decoded(word, @key, @other_bits) }
+  if word < full_bit { return decoded(word, @key, @other_bits) }
 
   @overflow[index]
 }
@@ -203,7 +204,7 @@ pub fn Stamps.last_generation(self, index: u32) -> Int {
 
   proof read_last_generation(self, index)
   word = @words[index]
-  if word < is_full { (@key | word) & ~Int(@color_mask) } else { @overflow[index] }
+  if word < full_bit { (@key | word) & ~Int(@color_mask) } else { @overflow[index] }
 }
 
 // Whether there's such an object, and it's in use in that generation.
@@ -216,7 +217,7 @@ pub inline fn Stamps.has(self, index: u32, generation: Int) -> Bool {
   proof match_stamp(self, index, generation)
   if decoded(word, @key, @other_bits) == generation { return true }
 
-  u32.wrap(decoded(word, @key, @other_bits)) == is_full and @overflow[index] == generation
+  u32.wrap(decoded(word, @key, @other_bits)) == full_bit and @overflow[index] == generation
 }
 
 // Makes a free object a visited one, in a new generation.
@@ -228,10 +229,10 @@ pub inline fn Stamps.reuse(edit self, index: u32) {
 
   proof reuse_stamp(self, index)
   word = @words[index]
-  if word < is_full {
+  if word < full_bit {
     @words[index] = ((word | @color_mask) + 1) | u32.wrap(@key)
   } else {
-    @words[index] = is_full | u32.wrap(@key)
+    @words[index] = full_bit | u32.wrap(@key)
     @overflow[index] = counted(@overflow[index])
   }
 
@@ -256,8 +257,9 @@ pub fn Stamps.next_cycle(edit self) {
   @key ^= @unvisited_bit
   @colors = proof_only(@dates.map(date => color_at_age(@cycle - date)))
 
-  // Each object gets a turn whenever half of the colors have gone by. If it's free, it gets the
-  // color that has just become free, which is the furthest from coming round again.
+  // The rest refreshes some stamps. Each object gets a turn whenever half of the colors have gone
+  // by. If it's free, it gets the color that has just become free, which is the furthest from
+  // coming round again.
   first = (@cycle & Int(@color_mask >> 1)) * refresh_size
   if first >= @words.size { return }
 

@@ -100,6 +100,6 @@ test "a generation from a pool with fewer or more colors never finds a free obje
 
 // Skips ahead to when each object can be handed out just once more before its stamp is full.
 pub fn nearly_fill(edit stamps: Stamps) {
-  count = is_full - 2 * (stamps.color_mask + 1)
+  count = full_bit - 2 * (stamps.color_mask + 1)
   for edit word in stamps.words { word = count | (word & stamps.color_mask) }
 }

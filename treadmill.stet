@@ -25,21 +25,20 @@ pub type Census = ring.Census
 
 // Refers to an event, but doesn't keep it alive. Once the event is reclaimed, its handle never
 // finds anything again. Nothing ties a handle to one pool, so use it only with its own.
-pub type Handle { index: u32, generation: Int } where index != no_event
+pub type Handle { index: u32, generation: Int } where index != no_object
   claim is_generation(@generation)
 
 // Without this, another package couldn't tell whether a link leads to a given event.
 Handle is Equal
-
-// A root or a link is a bare index, since the event that it leads to can't be reclaimed.
-const no_event = no_object
 
 // A pool of events, each of which holds a T and has link_count links to other events.
 // It's unique because a duplicate would give the same notices and handles again.
 pub unique type Treadmill<T: Plain, link_count> {
   ring: Ring,
   values: List<T>,
-  // These are kept apart from the values, which the collector then never brings into the cache.
+  // A link or a root is a bare index, since the event that it leads to can't be reclaimed. An empty
+  // one holds `no_object`. Links are kept apart from the values, which the collector then never
+  // brings into the cache.
   links: List<u32>,
   roots: List<u32>,
   roots_scanned: Size = 0,
@@ -59,7 +58,7 @@ pub unique type Treadmill<T: Plain, link_count> {
   claim @watches.count + @notices.count <= @notices.capacity()
   claim @watches.size() == if @notices.capacity() > 0 { @values.size } else { 0 }
   // A watch that's been checked is on an event that's still there.
-  claim not @watches.has(no_event)
+  claim not @watches.has(no_object)
   claim every index: u32 {
     if @watches.has(index) {
       @watches.is_unchecked(index) or is_in_use(@ring.stamps.colors, index)
@@ -138,10 +137,10 @@ pub fn Treadmill.new(
   Treadmill {
     ring: Ring.new(capacity),
     values: List.filled_by(capacity + 2, _ => blank),
-    links: List.filled_by((capacity + 2) * link_count, _ => no_event),
-    roots: List.filled_by(root_count, _ => no_event),
-    batch: List.filled_by(batch_size, _ => no_event),
-    targets: List.filled_by(batch_size * link_count, _ => no_event),
+    links: List.filled_by((capacity + 2) * link_count, _ => no_object),
+    roots: List.filled_by(root_count, _ => no_object),
+    batch: List.filled_by(batch_size, _ => no_object),
+    targets: List.filled_by(batch_size * link_count, _ => no_object),
     watches: Watches.new(if watch_room > 0 { capacity + 2 } else { 0 }),
     notices: Queue<Notice<T>>.new(watch_room, blank_notice),
     link_lists: proof_only(range_list(0, capacity + 2).map(_ => no_links(link_count))),
@@ -182,10 +181,10 @@ pub inline fn Treadmill.allocate(edit self, value: T) -> Handle fails PoolDry {
     invariant are_link_lists<link_count>(old @link_lists, old @links)
     invariant every place in 0..@links.size {
       @links[place]
-        == if 0 <= place - Int(index) * link_count < slot { no_event } else { (old @links)[place] }
+        == if 0 <= place - Int(index) * link_count < slot { no_object } else { (old @links)[place] }
     }
 
-    @links[place_of<link_count>(index, slot)] = no_event
+    @links[place_of<link_count>(index, slot)] = no_object
   }
 
   @link_lists = proof_only(@link_lists.with_item_at(index, no_links(link_count)))
@@ -487,7 +486,7 @@ simd fn barrier(edit ring: Ring, index: u32) {
 inline fn place_of<n>(index: u32, slot: Size) -> Int { Int(index) * n + slot }
 
 inline fn Treadmill.index_of(self, target: Handle?) -> u32 fails Reclaimed {
-  handle = target else return no_event
+  handle = target else return no_object
   if not @has(handle) { fail Reclaimed { handle } }
   handle.index
 }
@@ -495,7 +494,7 @@ inline fn Treadmill.index_of(self, target: Handle?) -> u32 fails Reclaimed {
 inline fn Treadmill.handle_of(self, index: u32) -> Handle? {
   proved require is_in_use(@ring.stamps.colors, index)
 
-  if index == no_event { return none }
+  if index == no_object { return none }
   if index >= @ring.stamps.size() { panic("a root or a link leads outside the pool") }
 
   Handle { index, generation: @ring.stamps.generation(index) }

@@ -53,7 +53,7 @@ fn expect_only_garbage_is_collected<n>(pool: Treadmill<Int, n>) {
   var reachable = Set.of(pool.roots)
   for _ in pool.values {
     for index in reachable.keys() {
-      if index != no_event { reachable.extend(linked_objects(pool, index)) }
+      if index != no_object { reachable.extend(linked_objects(pool, index)) }
     }
   }
 
@@ -66,7 +66,7 @@ fn expect_only_garbage_is_collected<n>(pool: Treadmill<Int, n>) {
 }
 
 fn successors<n>(pool: Treadmill<Int, n>) -> List<Treadmill<Int, n>> {
-  targets = (in_use(pool) + [no_event]).map(index => pool.handle_of(index))
+  targets = (in_use(pool) + [no_object]).map(index => pool.handle_of(index))
   var found = List<Treadmill<Int, n>>()
   found.push(changed(pool, (edit next) => { _ = next.collect(1) }))
   if pool.census().free > 0 {
@@ -105,7 +105,7 @@ fn changed<n, E>(
 fn shape<n>(pool: Treadmill<Int, n>) -> List<Int> {
   order = in_use(pool)
   references = pool.roots + order.flat_map(index => linked_objects(pool, index))
-  expect references.all(index => index == no_event or order.has(index))
+  expect references.all(index => index == no_object or order.has(index))
 
   census = pool.census()
   counts: List<Int> = [census.unvisited, census.waiting, census.scanned, pool.roots_scanned]

@@ -151,6 +151,6 @@ spec fn are_link_lists<n>(lists: [List<u32>], links: [u32]) -> Bool {
   }
 }
 
-spec fn no_links(count: Int) -> List<u32> { range_list(0, count).map(_ => no_event) }
+spec fn no_links(count: Int) -> List<u32> { range_list(0, count).map(_ => no_object) }
 
-spec fn object_of(target: Handle?) -> u32 { target?.index else no_event }
+spec fn object_of(target: Handle?) -> u32 { target?.index else no_object }

@@ -9,7 +9,7 @@ spec fn is_doomed(plain: Collector, group: [Bool], since: Int) -> Bool {
   colors = plain.marks.colors
   group.size == colors.size
     and plain.links.size == colors.size
-    and not is_among(group, no_event)
+    and not is_among(group, no_object)
     and since <= plain.cycles
     and (every root in plain.roots { not is_among(group, root) })
     and every index in 1..colors.size {
@@ -48,7 +48,7 @@ proof fn doomed_after_steps(plain: Collector, group: [Bool], since: Int, steps: 
 }
 
 proof fn doomed_with_copy(plain: Collector, group: [Bool], since: Int, index: u32, original: u32) {
-  require plain.is_sound(), is_doomed(plain, group, since), no_event < index < group.size
+  require plain.is_sound(), is_doomed(plain, group, since), no_object < index < group.size
   require every target in plain.links_of(original) { not is_among(group, target) }
   claim is_doomed(plain.with_copy(index, original), group.with_item_at(index, false), since)
 

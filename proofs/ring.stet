@@ -11,12 +11,12 @@ spec fn is_numbering(positions: [Int]) -> Bool {
 }
 
 // The position after the last one is the first.
-spec fn wrapped(position: Int, length: Int) -> Int {
+spec fn on_ring(position: Int, length: Int) -> Int {
   if position == length { 0 } else { position }
 }
 
 spec fn is_at(positions: [Int], index: Int, position: Int) -> Bool {
-  1 <= index < positions.size and positions[index] == wrapped(position, positions.size - 1)
+  1 <= index < positions.size and positions[index] == on_ring(position, positions.size - 1)
 }
 
 spec fn color_at(position: Int, free: Int, unvisited: Int) -> Color {
@@ -41,7 +41,7 @@ spec fn Gap.has(self, index: Int) -> Bool {
 }
 
 spec fn Gap.after(self, position: Int) -> Int {
-  wrapped(if position + 1 == @start { @end } else { position + 1 }, @positions.size - 1)
+  on_ring(if position + 1 == @start { @end } else { position + 1 }, @positions.size - 1)
 }
 
 spec fn Gap.before(self, position: Int) -> Int {

@@ -31,7 +31,7 @@ spec fn is_key(key: Int, unvisited_bit: Int, mask: u32, cycle: Int) -> Bool {
 }
 
 spec fn generation_of(word: u32, overflow: Int, mask: u32) -> Int {
-  if word < is_full { tag_of(mask) + (word & ~mask) } else { overflow }
+  if word < full_bit { tag_of(mask) + (word & ~mask) } else { overflow }
 }
 
 spec fn is_stamp(word: u32, overflow: Int, mask: u32, date: Int, generation: Int) -> Bool {
@@ -39,7 +39,7 @@ spec fn is_stamp(word: u32, overflow: Int, mask: u32, date: Int, generation: Int
 
   -2 <= date <= Int.max_value()
     and word & mask == color_of(date, mask)
-    and (word < is_full or word & ~mask == is_full)
+    and (word < full_bit or word & ~mask == full_bit)
     and generation == generation_of(word, overflow, mask)
 }
 
@@ -101,7 +101,7 @@ spec fn has_live_color(word: u32, key: Int, bit: Int, mask: u32) -> Bool {
 spec fn low_half(word: u32, key: Int, bit: Int) -> u32 { (word ^ u32.wrap(key)) & ~u32.wrap(bit) }
 
 proof fn halves(word: u32, key: Int, bit: Int, mask: u32) {
-  require Int.min_value() <= key < 0, 0 <= bit < is_full
+  require Int.min_value() <= key < 0, 0 <= bit < full_bit
   claim decoded(word, key, ~bit) == key - u32.wrap(key) + low_half(word, key, bit)
   claim u32.wrap(decoded(word, key, ~bit)) == low_half(word, key, bit)
   claim decoded(word, key, ~bit) & mask == low_half(word, key, bit) & mask
@@ -112,7 +112,7 @@ proof fn halves(word: u32, key: Int, bit: Int, mask: u32) {
 proof fn tagged(low: u32, mask: u32) {
   require is_mask(mask)
   claim tag_of(mask) + low < 0, u32.wrap(tag_of(mask) + low) == low
-  claim is_generation(tag_of(mask) + low) == (low < is_full and low & mask == 0)
+  claim is_generation(tag_of(mask) + low) == (low < full_bit and low & mask == 0)
 }
 
 proof fn low_bits(word: u32, color: u32, bit: u32, mask: u32) {
@@ -120,16 +120,16 @@ proof fn low_bits(word: u32, color: u32, bit: u32, mask: u32) {
 
   spec low = (word ^ color) & ~bit
   spec is_live = word & mask == color or word & mask == color ^ bit
-  claim (low & mask == 0) == is_live, (low < is_full) == (word < is_full)
+  claim (low & mask == 0) == is_live, (low < full_bit) == (word < full_bit)
   claim if is_live {
     low == word & ~mask and ((word ^ color) & bit == 0) == (word & mask == color)
   }
 
-  claim if low == is_full { is_live }
+  claim if low == full_bit { is_live }
 }
 
 proof fn decode_bits(word: u32, key: Int, bit: Int, mask: u32) {
-  require is_layout(key, bit, mask), word < is_full or word & ~mask == is_full
+  require is_layout(key, bit, mask), word < full_bit or word & ~mask == full_bit
 
   spec found = decoded(word, key, ~bit)
   spec is_live = has_live_color(word, key, bit, mask)
@@ -140,8 +140,8 @@ proof fn decode_bits(word: u32, key: Int, bit: Int, mask: u32) {
 
   claim found < 0, tag_of(mask) + (word & ~mask) < 0
   claim if is_live { found == tag_of(mask) + (word & ~mask) }
-  claim is_generation(found) == (is_live and word < is_full)
-  claim (u32.wrap(found) == is_full) == (is_live and word >= is_full)
+  claim is_generation(found) == (is_live and word < full_bit)
+  claim (u32.wrap(found) == full_bit) == (is_live and word >= full_bit)
 
   halves(word, key, bit, mask)
   low_bits(word, u32.wrap(key), u32.wrap(bit), mask)
@@ -165,19 +165,19 @@ proof fn recolor_bits(word: u32, color: u32, mask: u32) {
   require is_mask(mask), color <= mask
 
   spec next = (word & ~mask) | color
-  claim next & mask == color, next & ~mask == word & ~mask, (next < is_full) == (word < is_full)
+  claim next & mask == color, next & ~mask == word & ~mask, (next < full_bit) == (word < full_bit)
 }
 
 proof fn count_bits(word: u32, color: u32, mask: u32) {
   require is_mask(mask), color <= mask
-  claim (is_full | color) & mask == color, (is_full | color) & ~mask == is_full
-  claim is_full | color >= is_full
-  claim if word < is_full {
-    word | mask < is_full and {
+  claim (full_bit | color) & mask == color, (full_bit | color) & ~mask == full_bit
+  claim full_bit | color >= full_bit
+  claim if word < full_bit {
+    word | mask < full_bit and {
       next = u32((word | mask) + 1) | color
       next & mask == color
         and next & ~mask > word & ~mask
-        and (next < is_full or next & ~mask == is_full)
+        and (next < full_bit or next & ~mask == full_bit)
     }
   }
 }
@@ -231,7 +231,7 @@ proof fn read_stamp(stamps: Stamps, index: u32) {
   claim is_layout(key, bit, mask), u32.wrap(key) == color_of(stamps.cycle, mask)
   claim has_live_color(word, key, bit, mask) == (stamps.colors[index] != :free)
   claim (word & mask == u32.wrap(key)) == (stamps.colors[index] == :visited)
-  claim word < is_full or word & ~mask == is_full
+  claim word < full_bit or word & ~mask == full_bit
   claim stamps.generations[index] == generation_of(word, stamps.overflow[index], mask)
 
   prove 0 <= stamps.cycle - stamps.dates[index] <= mask
@@ -253,7 +253,7 @@ proof fn read_generation(stamps: Stamps, index: u32) {
 
   spec word = stamps.words[index]
   claim stamps.generations[index]
-    == if word < is_full {
+    == if word < full_bit {
       decoded(word, stamps.key, stamps.other_bits)
     } else {
       stamps.overflow[index]
@@ -269,7 +269,7 @@ proof fn read_last_generation(stamps: Stamps, index: u32) {
 
   spec (word, mask) = (stamps.words[index], stamps.color_mask)
   claim stamps.generations[index]
-    == if word < is_full { (stamps.key | word) & ~Int(mask) } else { stamps.overflow[index] }
+    == if word < full_bit { (stamps.key | word) & ~Int(mask) } else { stamps.overflow[index] }
   claim is_generation(stamps.generations[index])
 
   read_stamp(stamps, index)
@@ -282,7 +282,7 @@ proof fn match_stamp(stamps: Stamps, index: u32, generation: Int) {
 
   spec found = decoded(stamps.words[index], stamps.key, stamps.other_bits)
   claim if is_generation(generation) {
-    (found == generation or (u32.wrap(found) == is_full and stamps.overflow[index] == generation))
+    (found == generation or (u32.wrap(found) == full_bit and stamps.overflow[index] == generation))
       == (stamps.colors[index] != :free and stamps.generations[index] == generation)
   }
 
@@ -314,9 +314,9 @@ proof fn reuse_stamp(stamps: Stamps, index: u32) {
   require index < stamps.words.size
 
   spec (word, mask, color) = (stamps.words[index], stamps.color_mask, u32.wrap(stamps.key))
-  claim if word < is_full { word | mask < is_full }
-  spec next = if word < is_full { u32((word | mask) + 1) | color } else { is_full | color }
-  spec overflow = stamps.overflow[index] + Int(word >= is_full)
+  claim if word < full_bit { word | mask < full_bit }
+  spec next = if word < full_bit { u32((word | mask) + 1) | color } else { full_bit | color }
+  spec overflow = stamps.overflow[index] + Int(word >= full_bit)
   claim is_stamp(next, overflow, mask, stamps.cycle, generation_of(next, overflow, mask))
   claim generation_of(next, overflow, mask) > stamps.generations[index]
 
