@@ -1,3 +1,5 @@
+import ./resident { resident_list }
+
 // A first-in, first-out queue. Unlike a Deque, it has all of its memory from the start.
 pub type Queue<T: Plain> {
   slots: List<T>,
@@ -13,8 +15,7 @@ pub type Queue<T: Plain> {
 pub fn Queue.new(capacity: Size, blank: T) -> Queue<T> {
   claim result.capacity() == capacity, result.count == 0
 
-  // `List.filled` can leave zeros unwritten, which would cause page faults on the audio thread.
-  Queue { slots: List.filled_by(capacity, _ => blank) }
+  Queue { slots: resident_list(capacity, blank) }
 }
 
 pub fn Queue.capacity(self) -> Size { @slots.size }

@@ -1,3 +1,5 @@
+import ./resident { resident_list }
+
 // The last few indexes that were added, in a circular buffer.
 pub type Recent {
   items: List<u32>,
@@ -14,7 +16,7 @@ pub type Recent {
 pub fn Recent.new(count: Size) -> Recent {
   require count < 1 << 30
 
-  Recent { items: List.filled_by(1 << count.bit_width(), _ => u32(0)) }
+  Recent { items: resident_list(1 << count.bit_width(), u32(0)) }
 }
 
 pub fn Recent.size(self) -> Size { @items.size }

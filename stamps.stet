@@ -12,6 +12,7 @@
 part proofs/stamps
 
 import ./plain { Color, Marks, are_in_use, is_in_use }
+import ./resident { resident_list }
 
 pub type Stamps {
   words: List<u32>,
@@ -84,10 +85,10 @@ fn with_color_bits(count: Size, color_bits: Int) -> Stamps {
   color_mask = u32((1 << color_bits) - 1)
   proof first_stamp(color_bits, color_mask)
 
-  // `List.filled` would leave zeros unwritten, and cause page faults on the audio thread.
   Stamps {
+    // This color is never zero, so `List.filled` does write it.
     words: List.filled(count, color_of(-2, color_mask)),
-    overflow: List.filled_by(count, _ => 0),
+    overflow: resident_list(count, 0),
     color_mask,
     key: ~Int(color_mask) << 32,
     unvisited_bit: color_of(-1, color_mask),

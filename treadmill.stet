@@ -16,6 +16,7 @@ import ./plain {
   Collector, Marks, are_in_use, is_in_use, shade_all_visits, shading_frees_nothing, targets_of,
 }
 import ./queue { Queue }
+import ./resident { resident_list }
 import ./ring { Ring, no_object }
 import ./stamps { is_generation }
 import ./watches { Watches }
@@ -132,15 +133,13 @@ pub fn Treadmill.new(
   batch_size = min(capacity, max_targets / max(link_count, 1))
   blank_notice = Notice { handle: Handle { index: 1, generation: 0 }, value: blank }
 
-  // `List.filled` can leave zeros unwritten, and their first use would then be a page fault on the
-  // audio thread.
   Treadmill {
     ring: Ring.new(capacity),
-    values: List.filled_by(capacity + 2, _ => blank),
-    links: List.filled_by((capacity + 2) * link_count, _ => no_object),
-    roots: List.filled_by(root_count, _ => no_object),
-    batch: List.filled_by(batch_size, _ => no_object),
-    targets: List.filled_by(batch_size * link_count, _ => no_object),
+    values: resident_list(capacity + 2, blank),
+    links: resident_list((capacity + 2) * link_count, no_object),
+    roots: resident_list(root_count, no_object),
+    batch: resident_list(batch_size, no_object),
+    targets: resident_list(batch_size * link_count, no_object),
     watches: Watches.new(if watch_room > 0 { capacity + 2 } else { 0 }),
     notices: Queue<Notice<T>>.new(watch_room, blank_notice),
     link_lists: proof_only(range_list(0, capacity + 2).map(_ => no_links(link_count))),
