@@ -177,6 +177,7 @@ pub inline fn Treadmill.allocate(edit self, value: T) -> Handle fails PoolDry {
   proof before.new_object_is_sound(index, no_links(link_count))
   @values[index] = value
   for slot in 0..link_count {
+    // The links matched their lists before this loop, and it only clears the new event's.
     invariant are_link_lists<link_count>(old @link_lists, old @links)
     invariant every place in 0..@links.size {
       @links[place]
