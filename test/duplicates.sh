@@ -2,7 +2,7 @@
 # A duplicate of a pool would repeat its notices and handles, so a host that makes one mustn't
 # build. This uses a project of its own, since test code may copy what a program can't.
 set -e
-. test/host/setup.sh
+. ./host/setup.sh
 
 # A host can't ask for a duplicate of a pool, or of anything that holds one.
 expect_refused unmet-trait 'var saved = copy pool

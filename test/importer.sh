@@ -1,7 +1,7 @@
 #!/bin/sh
 # Checks what a program that imports the package can do, and what it can't.
 set -e
-. test/host/setup.sh
+. ./host/setup.sh
 
 # Takes the number of an example in README.md, and what it has to print.
 check_example() {

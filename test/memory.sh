@@ -2,7 +2,7 @@
 # Checks that a pool has all its memory before the first audio block.
 set -e
 mkdir -p tmp
-stet build test/checks/memory.stet -o tmp/memory
+stet build checks/memory.stet -o tmp/memory
 tmp/memory new-pool
 tmp/memory watches
 tmp/memory full-stamps

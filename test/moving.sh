@@ -1,7 +1,7 @@
 #!/bin/sh
 # Though a host can't duplicate a pool, it can move it, return it, lend it, replace it and share it.
 set -e
-. test/host/setup.sh
+. ./host/setup.sh
 
 cat > tmp/expected.txt <<END
 rooted: [] true

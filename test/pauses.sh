@@ -2,5 +2,5 @@
 # Checks that small doses stay short in a pool of four million events.
 set -e
 mkdir -p tmp
-stet build test/checks/pauses.stet -o tmp/pauses
+stet build checks/pauses.stet -o tmp/pauses
 tmp/pauses

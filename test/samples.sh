@@ -1,7 +1,7 @@
 #!/bin/sh
 # Hosts build on README.md's example of releasing samples, so this tests its own text.
 set -e
-. test/host/setup.sh
+. ./host/setup.sh
 readme_example 2 > tmp/example.txt
 status=0
 

@@ -5,8 +5,8 @@
 import runtime
 import tasks
 import unix { Process }
-import ../../stamps { Stamps }
-import ../../treadmill { Treadmill }
+import ../stamps { Stamps }
+import ../treadmill { Treadmill }
 
 const megabyte = 1 << 20
 

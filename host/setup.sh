@@ -1,7 +1,7 @@
 # Tests inside the package may do more than its users can, so some scripts play a user instead. They
 # source this file from the package's top, which leaves them in a new project that imports it.
 package=$PWD
-host=$package/test/host
+host=$package/host
 project=$(mktemp -d)
 trap 'rm -rf "$project"' EXIT
 cd "$project"
